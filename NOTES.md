@@ -1,0 +1,14 @@
+# Notes
+
+## Open questions about the spec
+1. **What should a late load do?** A row is late if its customer has already been loaded with a later date, even by a load that added no version. For now, a late row is accepted if the history already shows its bands on its date, so that an old load can be run again. Otherwise the load is refused, since it would rewrite history. This means that a date mistyped far into the future holds up those customers' changes until an earlier copy of the data is put back.
+2. **What if a customer's bands change twice on one date?** For now, the later load wins. The version that it replaces is closed on the date that it opened, so it stays on record but covers no day.
+3. **What if one load lists a customer twice?** For now, the rows count as one if they land in the same bands. Otherwise the load is refused, since nothing says which row is right.
+
+## Rules that must always hold
+1. Two customers with identical bands point to the same profile key.
+2. A profile key never comes to mean other bands, and every key in a version resolves.
+3. A customer gets a new version only when one of their bands has changed, and the previous one closes on that date.
+4. A customer's versions never overlap, and leave no gaps.
+5. After a load, each customer in it has the bands of their row on its date. Other customers and earlier dates are as they were.
+6. A load that fails changes nothing.
