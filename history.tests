@@ -1,0 +1,37 @@
+import ./helpers { march }
+
+const low = Id<Text>.from_number(0)
+const high = Id<Text>.from_number(1)
+
+test "a change closes the previous version on the date that the new one opens" {
+  var history = History.new(low, march(1))
+  history.advance(high, march(10))
+  expect history.versions == [
+    Version { key: low, from: march(1), until: march(10) },
+    Version { key: high, from: march(10), until: none },
+  ]
+}
+
+test "the same profile adds no version, but its date is remembered" {
+  var history = History.new(low, march(1))
+  history.advance(low, march(10))
+  expect history.versions == [Version { key: low, from: march(1), until: none }]
+  expect history.last_loaded == march(10)
+}
+
+test "the day of a change belongs to the new version" {
+  var history = History.new(low, march(2))
+  history.advance(high, march(10))
+  expect history.key_on(march(1)) is none
+  expect history.key_on(march(2)) == low and history.key_on(march(9)) == low
+  expect history.key_on(march(10)) == high and history.key_on(march(31)) == high
+  expect not history.versions[0].covers(march(10)) and history.versions[1].covers(march(10))
+}
+
+test "a version that's replaced on its first day stays on record, and covers no day" {
+  var history = History.new(low, march(1))
+  history.advance(high, march(1))
+  expect history.versions[0] == Version { key: low, from: march(1), until: march(1) }
+  expect not history.versions[0].covers(march(1))
+  expect history.key_on(march(1)) == high
+}
