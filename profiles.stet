@@ -44,6 +44,9 @@ pub type Dimension<Customer: Key + Copy + Owned, Bands: Key + Copy + Owned> {
     every version in history.versions { @table.bands_of(version.key) is not none }
   }
 
+  // A key never comes to mean other bands.
+  claim every method { @table.keeps_keys_of(old @table) }
+
 pub fn Dimension.new() -> Dimension<Customer, Bands> {
   Dimension { table: ProfileTable.new(), histories: Map() }
 }
@@ -56,17 +59,25 @@ pub fn Dimension.load<Customer, Bands, Values, E>(
   rows: [Row<Customer, Values>],
   band: readonly fn(Values) -> Bands fails E,
 ) fails Refusal | E {
+  claim if fails { identical(self, old self) }
+
   banded = rows.map(row => Row { customer: row.customer, values: band(row.values) })
   @check(effective, banded)
-  for row in banded {
-    if not @is_late(row.customer, effective) { @link(row.customer, row.values, effective) }
-  }
+  @link_all(effective, banded)
 }
 
 // Fails at the first row that can't be recorded.
 fn Dimension.check(self, effective: Date, rows: [Row<Customer, Bands>]) fails Refusal {
+  claim succeeds == @accepts(effective, rows)
+
   var seen = Map<Customer, Bands>()
   for position, row in rows {
+    invariant @accepts(effective, rows[..position])
+    invariant every earlier in rows[..position] { seen.get(earlier.customer) == earlier.values }
+    invariant every customer, bands in seen {
+      rows[..position].has(Row { customer, values: bands })
+    }
+
     if seen.get_or_insert(row.customer, row.values) != row.values { fail :conflicting(position) }
     if @last_loaded(row.customer) is some(last_loaded)
         and effective < last_loaded
@@ -76,12 +87,42 @@ fn Dimension.check(self, effective: Date, rows: [Row<Customer, Bands>]) fails Re
   }
 }
 
+fn Dimension.link_all(edit self, effective: Date, rows: [Row<Customer, Bands>]) {
+  proved require @accepts(effective, rows)
+
+  claim every row in rows { @has_recorded(old self, row.customer, row.values, effective) }
+  claim every customer: Customer {
+    rows.any(row => row.customer == customer)
+      or @histories.get(customer) == (old @histories).get(customer)
+  }
+
+  for position, row in rows {
+    invariant @table.keeps_keys_of(old @table)
+    invariant every done in rows[..position] {
+      @has_recorded(old self, done.customer, done.values, effective)
+    }
+
+    invariant every customer: Customer {
+      rows[..position].any(done => done.customer == customer)
+        or @histories.get(customer) == (old @histories).get(customer)
+    }
+
+    // The history already agrees with a late row, or it would have been refused.
+    if not @is_late(row.customer, effective) { @link(row.customer, row.values, effective) }
+  }
+}
+
 fn Dimension.is_late(self, customer: Customer, effective: Date) -> Bool {
   @last_loaded(customer) is some(last_loaded) and effective < last_loaded
 }
 
 fn Dimension.link(edit self, customer: Customer, bands: Bands, effective: Date) {
   proved require not @is_late(customer, effective)
+
+  claim @has_recorded(old self, customer, bands, effective)
+  claim every other: Customer {
+    other == customer or @histories.get(other) == (old @histories).get(other)
+  }
 
   key = @table.find_or_add(bands)
   if edit @histories.get(customer) is some(history) {
@@ -127,4 +168,45 @@ pub fn Dimension.key_on(self, customer: Customer, date: Date) -> ProfileKey<Band
 // Returns a customer's bands on a date, or none if they have no version that early.
 pub fn Dimension.bands_on(self, customer: Customer, date: Date) -> read Bands? {
   @bands_of(try @key_on(customer, date))
+}
+
+// The claims above are written in terms of these definitions.
+
+// Whether the rows agree with each other, and each one that's late agrees with the history.
+spec fn Dimension.accepts(self, effective: Date, rows: [Row<Customer, Bands>]) -> Bool {
+  every row in rows {
+    (every other in rows { other.customer != row.customer or other.values == row.values })
+      and (not @is_late(row.customer, effective)
+        or @bands_on(row.customer, effective) == row.values)
+  }
+}
+
+// Whether a customer's history is what it was before, plus the news of these bands on this date.
+spec fn Dimension.has_recorded(
+  self,
+  before: Dimension<Customer, Bands>,
+  customer: Customer,
+  bands: Bands,
+  effective: Date,
+) -> Bool {
+  was = before.versions(customer)
+  now = @versions(customer)
+  @bands_on(customer, effective) == bands
+    and (every date: Date {
+      date >= effective or @key_on(customer, date) == before.key_on(customer, date)
+    })
+    and @last_loaded(customer)
+      == (if before.is_late(customer, effective) {
+        before.last_loaded(customer)
+      } else {
+        some(effective)
+      })
+    and if before.bands_on(customer, effective) == bands {
+      now == was
+    } else {
+      now.size == was.size + 1
+        and now[was.size].from == effective
+        and @bands_of(now[was.size].key) == bands
+        and every i in 0..was.size { now[i].key == was[i].key and now[i].from == was[i].from }
+    }
 }

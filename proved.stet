@@ -1,0 +1,120 @@
+// The package's rules, in terms of what its users can read. This file is only here for its proofs.
+
+import time { Date }
+import ./profiles { Dimension, ProfileKey, Row }
+
+pub data Values { age: Int, income: Int, tier: Text }
+pub data Bands { age: Int, income: Int, tier: Text }
+pub data NoBand {}
+
+// The lookup is any table at all, so it stands for every way of banding values, or failing to.
+pub fn load(
+  edit dimension: Dimension<Text, Bands>,
+  effective: Date,
+  rows: [Row<Text, Values>],
+  lookup: Map<Values, Bands>,
+) {
+  spec before = old dimension
+
+  // A load succeeds exactly when its rows have bands, agree with each other and rewrite no history.
+  claim succeeds == every row in rows {
+    lookup.get(row.values) is some(bands)
+      and (every other in rows {
+        other.customer != row.customer or lookup.get(other.values) == bands
+      })
+      and (before.last_loaded(row.customer) is not some(last)
+        or last <= effective
+        or before.bands_on(row.customer, effective) == bands)
+  }
+
+  claim if fails { identical(dimension, before) }
+
+  // Each customer in the load has the bands of their row on its date.
+  claim if succeeds {
+    every row in rows {
+      dimension.bands_on(row.customer, effective) == lookup.get(row.values)
+    }
+  }
+
+  // Values that land in a customer's current bands add no version.
+  claim every row in rows {
+    if before.current_key(row.customer) is some(key)
+        and before.bands_of(key) == lookup.get(row.values) {
+      dimension.versions(row.customer) == before.versions(row.customer)
+    }
+  }
+
+  // Other bands add one version, and close the previous one on the same date.
+  claim if succeeds {
+    every row in rows {
+      was = before.versions(row.customer)
+      now = dimension.versions(row.customer)
+      if before.bands_on(row.customer, effective) == lookup.get(row.values) {
+        now == was
+      } else {
+        now.size == was.size + 1
+          and now[was.size].from == effective
+          and (was.is_empty() or now[was.size - 1].until == effective)
+      }
+    }
+  }
+
+  // Other customers, earlier dates and the meaning of each key are left alone.
+  claim every customer: Text {
+    rows.any(row => row.customer == customer)
+      or dimension.versions(customer) == before.versions(customer)
+  }
+
+  claim every customer: Text {
+    every date: Date {
+      if date < effective {
+        dimension.key_on(customer, date) == before.key_on(customer, date)
+      }
+    }
+  }
+
+  claim every key: ProfileKey<Bands> {
+    if before.bands_of(key) is some(bands) { dimension.bands_of(key) == bands }
+  }
+
+  dimension.load(effective, rows, values => lookup.get(values) else fail NoBand {})
+}
+
+pub proof fn identical_bands_share_a_key(dimension: Dimension<Text, Bands>, a: Text, b: Text) {
+  claim every of_a in dimension.versions(a) {
+    every of_b in dimension.versions(b) {
+      (dimension.bands_of(of_a.key) == dimension.bands_of(of_b.key)) == (of_a.key == of_b.key)
+    }
+  }
+}
+
+pub proof fn stored_keys_resolve(dimension: Dimension<Text, Bands>, customer: Text) {
+  claim every version in dimension.versions(customer) {
+    dimension.bands_of(version.key) is some(bands) and dimension.key_of(bands) == version.key
+  }
+}
+
+pub proof fn versions_never_overlap(dimension: Dimension<Text, Bands>, customer: Text) {
+  spec versions = dimension.versions(customer)
+
+  claim every later in 0..versions.size {
+    every earlier in 0..later {
+      versions[earlier].until is some(end) and end <= versions[later].from
+    }
+  }
+}
+
+// From a customer's first date on, every day is in a version, and `key_on` gives that one's key.
+pub proof fn versions_leave_no_gap(dimension: Dimension<Text, Bands>, customer: Text, date: Date) {
+  spec versions = dimension.versions(customer)
+
+  claim if versions.first() is some(first) and first.from <= date {
+    any version in versions {
+      version.from <= date
+        and (version.until is not some(end) or date < end)
+        and dimension.key_on(customer, date) == version.key
+    }
+  } else {
+    dimension.key_on(customer, date) is none
+  }
+}
