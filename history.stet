@@ -72,3 +72,20 @@ pub fn History.advance(edit self, key: Id<Bands>, effective: Date) {
 
   @last_loaded = effective
 }
+
+// Rebuilds a history, or returns none if no series of loads could have left these versions.
+pub fn History.restore(versions: [Version<Bands>], last_loaded: Date) -> History<Bands>? {
+  claim if result is some(history) {
+    history.versions == versions and history.last_loaded == last_loaded
+  }
+
+  first = try versions.first()
+  var history = History.new(first.key, first.from)
+  for version in versions[1..] {
+    if version.from < history.last_loaded { return none }
+    history.advance(version.key, version.from)
+  }
+
+  if history.versions != versions or last_loaded < history.last_loaded { return none }
+  History { ..history, last_loaded }
+}

@@ -4,7 +4,7 @@ import idmap { Id, IdMap }
 
 // Profiles are only ever added, so a key that has been given out always resolves.
 pub type ProfileTable<Bands: Key + Copy + Owned> {
-  bands_by_key: IdMap<Bands>,
+  pub readonly bands_by_key: IdMap<Bands>,
   keys_by_bands: Map<Bands, Id<Bands>>,
 }
   // Each lookup is the reverse of the other, so no two keys share a combination of bands.
@@ -45,4 +45,16 @@ pub spec fn ProfileTable.keeps_keys_of(self, earlier: ProfileTable<Bands>) -> Bo
   every key: Id<Bands> {
     if earlier.bands_of(key) is some(bands) { @bands_of(key) == bands }
   }
+}
+
+// Rebuilds a table from its profiles, or returns none if two of them have the same bands.
+pub fn ProfileTable.restore(take bands_by_key: IdMap<Bands>) -> ProfileTable<Bands>? {
+  claim if result is some(table) { identical(table.bands_by_key, old bands_by_key) }
+
+  var keys_by_bands = Map<Bands, Id<Bands>>()
+  for key in bands_by_key.ids() {
+    if keys_by_bands.put(bands_by_key.at(key), key) is not none { return none }
+  }
+
+  ProfileTable { bands_by_key, keys_by_bands }
 }

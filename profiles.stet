@@ -3,6 +3,8 @@
 
 pub module
 
+part saving
+
 import idmap
 import time { Date }
 import ./history { History }

@@ -1,7 +1,7 @@
 // The package's rules, in terms of what its users can read. This file is only here for its proofs.
 
 import time { Date }
-import ./profiles { Dimension, ProfileKey, Row }
+import ./profiles { Dimension, ProfileKey, Row, Saved }
 
 pub data Values { age: Int, income: Int, tier: Text }
 pub data Bands { age: Int, income: Int, tier: Text }
@@ -117,4 +117,13 @@ pub proof fn versions_leave_no_gap(dimension: Dimension<Text, Bands>, customer: 
   } else {
     dimension.key_on(customer, date) is none
   }
+}
+
+// Whatever was saved, a Dimension that's read back keeps the rules above.
+pub fn restore(take saved: Saved<Text, Bands>) -> Dimension<Text, Bands>? {
+  claim if result is some(dimension) {
+    every key: ProfileKey<Bands> { dimension.bands_of(key) == (old saved).profiles.get(key) }
+  }
+
+  Dimension<Text, Bands>.from_stand_in(saved)
 }
