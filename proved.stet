@@ -36,6 +36,13 @@ pub fn load(
     }
   }
 
+  // The date is remembered even if no version is added, so a late row can't overrule this load.
+  claim if succeeds {
+    every row in rows {
+      dimension.last_loaded(row.customer) is some(last) and last >= effective
+    }
+  }
+
   // Values that land in a customer's current bands add no version.
   claim every row in rows {
     if before.current_key(row.customer) is some(key)
@@ -116,6 +123,12 @@ pub proof fn versions_leave_no_gap(dimension: Dimension<Text, Bands>, customer: 
     }
   } else {
     dimension.key_on(customer, date) is none
+  }
+}
+
+pub proof fn the_last_version_is_current(dimension: Dimension<Text, Bands>, customer: Text) {
+  claim if dimension.versions(customer).last() is some(last) {
+    last.until is none and dimension.current_key(customer) == last.key
   }
 }
 
