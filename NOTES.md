@@ -12,3 +12,8 @@
 4. A customer's versions never overlap, and leave no gaps.
 5. After a load, each customer in it has the bands of their row on its date. Other customers and earlier dates are as they were.
 6. A load that fails changes nothing.
+
+## Other rules
+- Nothing is ever removed. A profile outlives its last customer, and a customer's last version stays open.
+- Profiles are compared by their bands alone. So a lookup whose thresholds change moves a customer at their next load, and leaves old versions as they were.
+- Key numbers count up from 0, in the order that combinations are first loaded. A load that fails uses none up.
