@@ -19,6 +19,7 @@ pub type History<Bands> {
   pub readonly last_loaded: Date,
 } where versions.size > 0
   claim is_timeline(@versions)
+  claim every i in 1..@versions.size { @versions[i].key != @versions[i - 1].key }
   claim @versions[@versions.size - 1].from <= @last_loaded
 
 // Whether each version ends where the next begins, in date order, and the last is still open.

@@ -36,10 +36,16 @@ pub fn load(
     }
   }
 
-  // The date is remembered even if no version is added, so a late row can't overrule this load.
+  // The latest date is remembered even if no version is added. An earlier one would let a late row
+  // overrule a load, and a later one would refuse good loads.
   claim if succeeds {
     every row in rows {
-      dimension.last_loaded(row.customer) is some(last) and last >= effective
+      dimension.last_loaded(row.customer)
+        == if before.last_loaded(row.customer) is some(last) and last > effective {
+          last
+        } else {
+          effective
+        }
     }
   }
 
@@ -51,7 +57,7 @@ pub fn load(
     }
   }
 
-  // Other bands add one version, and close the previous one on the same date.
+  // Other bands add one version, close the previous one on the same date, and keep the rest.
   claim if succeeds {
     every row in rows {
       was = before.versions(row.customer)
@@ -62,6 +68,7 @@ pub fn load(
         now.size == was.size + 1
           and now[was.size].from == effective
           and (was.is_empty() or now[was.size - 1].until == effective)
+          and every i in 0..was.size { now[i].key == was[i].key and now[i].from == was[i].from }
       }
     }
   }
@@ -69,7 +76,8 @@ pub fn load(
   // Other customers, earlier dates and the meaning of each key are left alone.
   claim every customer: Text {
     rows.any(row => row.customer == customer)
-      or dimension.versions(customer) == before.versions(customer)
+      or (dimension.versions(customer) == before.versions(customer)
+        and dimension.last_loaded(customer) == before.last_loaded(customer))
   }
 
   claim every customer: Text {
@@ -85,6 +93,12 @@ pub fn load(
   }
 
   dimension.load(effective, rows, values => lookup.get(values) else fail NoBand {})
+}
+
+pub proof fn a_new_dimension_is_empty(customer: Text, key: ProfileKey<Bands>) {
+  spec dimension = Dimension<Text, Bands>.new()
+
+  claim dimension.versions(customer).is_empty() and dimension.bands_of(key) is none
 }
 
 pub proof fn identical_bands_share_a_key(dimension: Dimension<Text, Bands>, a: Text, b: Text) {
@@ -128,7 +142,34 @@ pub proof fn versions_leave_no_gap(dimension: Dimension<Text, Bands>, customer: 
 
 pub proof fn the_last_version_is_current(dimension: Dimension<Text, Bands>, customer: Text) {
   claim if dimension.versions(customer).last() is some(last) {
-    last.until is none and dimension.current_key(customer) == last.key
+    last.until is none
+      and dimension.current_key(customer) == last.key
+      and dimension.last_loaded(customer) is some(loaded)
+      and last.from <= loaded
+  } else {
+    dimension.current_key(customer) is none and dimension.last_loaded(customer) is none
+  }
+}
+
+// The claims on `load` rely on `bands_on`, and so does its code.
+pub proof fn bands_on_follows_the_key(
+  dimension: Dimension<Text, Bands>,
+  customer: Text,
+  date: Date,
+) {
+  claim if dimension.key_on(customer, date) is some(key) {
+    dimension.bands_on(customer, date) == dimension.bands_of(key)
+  } else {
+    dimension.bands_on(customer, date) is none
+  }
+}
+
+// However a Dimension came about, it has no version that changes nothing.
+pub proof fn each_version_changes_a_band(dimension: Dimension<Text, Bands>, customer: Text) {
+  spec versions = dimension.versions(customer)
+
+  claim every i in 1..versions.size {
+    dimension.bands_of(versions[i].key) != dimension.bands_of(versions[i - 1].key)
   }
 }
 
