@@ -64,7 +64,7 @@ A key belongs to the Dimension that gave it out. To keep keys from one run to th
 
 proved.stet states these, for text ids, a record of three bands, and any lookup that always gives the same values the same answer.
 
-Saved data is checked as it's read, and is refused if it has a duplicate, a key that doesn't resolve, a gap or an overlap.
+Saved data is checked as it's read, and is refused if it has a duplicate, keys that don't count up from 0, a key that doesn't resolve, a gap or an overlap.
 
 ## What's only tested
 - That a saved Dimension reads back the same.

@@ -13,6 +13,9 @@ pub type ProfileTable<Bands: Key + Copy + Owned> {
     if @bands_by_key.get(key) is some(bands) { @keys_by_bands.get(bands) == key }
   }
 
+  // Key numbers count up from 0, and the next key will carry on from them.
+  claim counts_from_zero(@bands_by_key) and next_number(@bands_by_key) == @bands_by_key.size()
+
 pub fn ProfileTable.new() -> ProfileTable<Bands> {
   claim every key: Id<Bands> { result.bands_of(key) is none }
 
@@ -35,7 +38,9 @@ pub fn ProfileTable.find_or_add(edit self, bands: Bands) -> Id<Bands> {
   claim if (old self).key_of(bands) is some(key) { result == key and identical(self, old self) }
 
   if @key_of(bands) is some(key) { return key }
+  spec before = @bands_by_key
   key = @bands_by_key.add(bands)
+  prove next_number(@bands_by_key) == next_number_after(before, bands)
   @keys_by_bands[bands] = key
   key
 }
@@ -47,9 +52,14 @@ pub spec fn ProfileTable.keeps_keys_of(self, earlier: ProfileTable<Bands>) -> Bo
   }
 }
 
-// Rebuilds a table from its profiles, or returns none if two of them have the same bands.
+// Rebuilds a table from its profiles, or returns none if two of them have the same bands, or if
+// their keys aren't the ones that a table gives out.
 pub fn ProfileTable.restore(take bands_by_key: IdMap<Bands>) -> ProfileTable<Bands>? {
   claim if result is some(table) { identical(table.bands_by_key, old bands_by_key) }
+
+  if not counts_from_zero(bands_by_key) or next_number(bands_by_key) != u64(bands_by_key.size()) {
+    return none
+  }
 
   var keys_by_bands = Map<Bands, Id<Bands>>()
   for key in bands_by_key.ids() {
@@ -57,4 +67,32 @@ pub fn ProfileTable.restore(take bands_by_key: IdMap<Bands>) -> ProfileTable<Ban
   }
 
   ProfileTable { bands_by_key, keys_by_bands }
+}
+
+fn counts_from_zero<Bands>(profiles: IdMap<Bands>) -> Bool {
+  every at in 0..profiles.size() { profiles.id_at(at).number() == u64(at) }
+}
+
+data Offered { number: u64 }
+
+// Returns the number of the key that the next profile would get. An IdMap shows that only to
+// `add_by`, so this starts to add one to a copy.
+fn next_number<Bands: Copy + Owned>(profiles: IdMap<Bands>) -> u64 {
+  var trial = copy profiles
+  added = trial.add_by(key => fail Offered { number: key.number() }) catch offered {
+    return offered.number
+  }
+
+  added.number()
+}
+
+// A lemma for `find_or_add`, which is never run. It's ordinary code so that it can call `add`.
+fn next_number_after<Bands: Copy + Owned>(profiles: IdMap<Bands>, bands: Bands) -> u64 {
+  proved require counts_from_zero(profiles) and next_number(profiles) == profiles.size()
+
+  claim result == profiles.size() + 1
+
+  var grown = copy profiles
+  _ = grown.add(bands)
+  next_number(grown)
 }

@@ -115,6 +115,13 @@ pub proof fn stored_keys_resolve(dimension: Dimension<Text, Bands>, customer: Te
   }
 }
 
+pub proof fn keys_count_up_from_zero(dimension: Dimension<Text, Bands>, key: ProfileKey<Bands>) {
+  spec keys = dimension.keys()
+
+  claim every at in 0..keys.size { keys[at].number() == at }
+  claim keys.has(key) == (dimension.bands_of(key) is not none)
+}
+
 pub proof fn versions_never_overlap(dimension: Dimension<Text, Bands>, customer: Text) {
   spec versions = dimension.versions(customer)
 

@@ -15,7 +15,8 @@ pub data SavedCustomer<Customer, Bands> {
 }
 
 pub Dimension<Customer, Bands> is StandIn {
-  rejection = "must list each profile and customer once, with unbroken versions whose keys resolve"
+  rejection = "must list each profile once, numbered from 0, and each customer once, "
+    + "with unbroken versions whose keys resolve"
 
   fn stand_in(self) -> Saved<Customer, Bands> {
     customers = @histories.map((customer, history) => {

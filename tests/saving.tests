@@ -71,3 +71,18 @@ test "a restart after each load makes no difference" (loads: List<(Day, Bool, Ti
     expect json.encode(restarted) == json.encode(kept)
   }
 }
+
+test "saved keys that don't count up from 0 are refused" {
+  (good, bad) = each(
+    (`[1,0]`, `[1,1]`),         // A key's number is too high.
+    (`]],[]]`, `]],[[2,0]]]`),  // A key was given out, and its profile is gone.
+    (
+      // The keys are out of order.
+      `[[0,0],{"tier":"basic"}],[[1,0],{"tier":"gold"}]`,
+      `[[1,0],{"tier":"gold"}],[[0,0],{"tier":"basic"}]`,
+    ),
+  )
+
+  expect saved.contains(good)
+  expect json.try_decode<Warehouse>(saved.replace(good, bad)) is none
+}
