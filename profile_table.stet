@@ -36,6 +36,7 @@ pub fn ProfileTable.find_or_add(edit self, bands: Bands) -> Id<Bands> {
   claim @bands_of(result) == bands
   claim @keeps_keys_of(old self)
   claim if (old self).key_of(bands) is some(key) { result == key and identical(self, old self) }
+  claim @bands_by_key.values == with_profile(old @bands_by_key.values, bands)
 
   if @key_of(bands) is some(key) { return key }
   spec before = @bands_by_key
@@ -43,6 +44,11 @@ pub fn ProfileTable.find_or_add(edit self, bands: Bands) -> Id<Bands> {
   prove next_number(@bands_by_key) == next_number_after(before, bands)
   @keys_by_bands[bands] = key
   key
+}
+
+// Returns the profiles with these bands at the end, unless they're there already.
+pub spec fn with_profile<Bands: Exact + Equal>(profiles: [Bands], bands: Bands) -> [Bands] {
+  if profiles.has(bands) { profiles } else { profiles + [bands] }
 }
 
 // Whether every key of the earlier table still means the same bands.

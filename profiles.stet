@@ -8,7 +8,7 @@ part saving
 import idmap
 import time { Date }
 import ./history { History }
-import ./profile_table { ProfileTable }
+import ./profile_table { ProfileTable, with_profile }
 
 // The key of a profile. `number()` gives it as a number, for a warehouse column. Use it only with
 // the Dimension that it came from.
@@ -98,6 +98,10 @@ fn Dimension.link_all(edit self, effective: Date, rows: [Row<Customer, Bands>]) 
       or @histories.get(customer) == (old @histories).get(customer)
   }
 
+  spec wanted = rows.map(row => row.values)
+
+  claim @profiles() == with_profiles((old self).profiles(), wanted)
+
   for position, row in rows {
     invariant @table.keeps_keys_of(old @table)
     invariant every done in rows[..position] {
@@ -108,6 +112,8 @@ fn Dimension.link_all(edit self, effective: Date, rows: [Row<Customer, Bands>]) 
       rows[..position].any(done => done.customer == customer)
         or @histories.get(customer) == (old @histories).get(customer)
     }
+
+    invariant @profiles() == with_profiles((old self).profiles(), wanted[..position])
 
     // The history already agrees with a late row, or it would have been refused.
     if not @is_late(row.customer, effective) { @link(row.customer, row.values, effective) }
@@ -125,6 +131,8 @@ fn Dimension.link(edit self, customer: Customer, bands: Bands, effective: Date) 
   claim every other: Customer {
     other == customer or @histories.get(other) == (old @histories).get(other)
   }
+
+  claim @profiles() == with_profile((old self).profiles(), bands)
 
   key = @table.find_or_add(bands)
   if edit @histories.get(customer) is some(history) {
@@ -173,6 +181,21 @@ pub fn Dimension.bands_on(self, customer: Customer, date: Date) -> read Bands? {
 }
 
 // The claims above are written in terms of these definitions.
+
+// The bands of every profile, in the order of their keys.
+internal spec fn Dimension.profiles(self) -> [Bands] { @table.bands_by_key.values }
+
+// Returns the profiles, followed by each of the wanted ones that's new, in the order it first
+// comes.
+internal spec fn with_profiles<Bands: Exact + Equal>(
+  profiles: [Bands],
+  wanted: [Bands],
+) -> [Bands] {
+  claim every bands in result { profiles.has(bands) or wanted.has(bands) }
+
+  last = wanted.last() else return profiles
+  with_profile(with_profiles(profiles, wanted[..wanted.size - 1]), last)
+}
 
 // Whether the rows agree with each other, and each one that's late agrees with the history.
 spec fn Dimension.accepts(self, effective: Date, rows: [Row<Customer, Bands>]) -> Bool {

@@ -1,7 +1,7 @@
 // The package's rules, in terms of what its users can read. This file is only here for its proofs.
 
 import time { Date }
-import ./profiles { Dimension, ProfileKey, Row, Saved }
+import ./profiles { Dimension, ProfileKey, Row, Saved, with_profiles }
 
 pub data Values { age: Int, income: Int, tier: Text }
 pub data Bands { age: Int, income: Int, tier: Text }
@@ -95,6 +95,28 @@ pub fn load(
   dimension.load(effective, rows, values => lookup.get(values) else fail NoBand {})
 }
 
+// The same load, and what it does to the profile table.
+pub fn load_profiles(
+  edit dimension: Dimension<Text, Bands>,
+  effective: Date,
+  rows: [Row<Text, Values>],
+  lookup: Map<Values, Bands>,
+) {
+  spec before = old dimension
+
+  // It adds the new bands of its rows, in their order.
+  claim if succeeds {
+    dimension.profiles() == with_profiles(before.profiles(), rows.map(row => lookup[row.values]))
+  }
+
+  // It adds no profile but those of its rows.
+  claim every bands in dimension.profiles() {
+    before.profiles().has(bands) or rows.any(row => lookup.get(row.values) == bands)
+  }
+
+  dimension.load(effective, rows, values => lookup.get(values) else fail NoBand {})
+}
+
 pub proof fn a_new_dimension_is_empty(customer: Text, key: ProfileKey<Bands>) {
   spec dimension = Dimension<Text, Bands>.new()
 
@@ -115,10 +137,20 @@ pub proof fn stored_keys_resolve(dimension: Dimension<Text, Bands>, customer: Te
   }
 }
 
+pub proof fn a_key_and_its_bands_find_each_other(
+  dimension: Dimension<Text, Bands>,
+  key: ProfileKey<Bands>,
+  bands: Bands,
+) {
+  claim (dimension.key_of(bands) == key) == (dimension.bands_of(key) == bands)
+}
+
 pub proof fn keys_count_up_from_zero(dimension: Dimension<Text, Bands>, key: ProfileKey<Bands>) {
   spec keys = dimension.keys()
 
   claim every at in 0..keys.size { keys[at].number() == at }
+  claim keys.size == dimension.profiles().size
+  claim every at in 0..keys.size { dimension.bands_of(keys[at]) == dimension.profiles()[at] }
   claim keys.has(key) == (dimension.bands_of(key) is not none)
 }
 
