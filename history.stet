@@ -74,15 +74,32 @@ pub fn History.advance(edit self, key: Id<Bands>, effective: Date) {
   @last_loaded = effective
 }
 
+// Whether some series of loads could have left these versions, and this date.
+pub spec fn is_history<Bands>(versions: [Version<Bands>], last_loaded: Date) -> Bool {
+  versions.last() is some(last)
+    and last.from <= last_loaded
+    and is_timeline(versions)
+    and every i in 1..versions.size { versions[i].key != versions[i - 1].key }
+}
+
 // Rebuilds a history, or returns none if no series of loads could have left these versions.
 pub fn History.restore(versions: [Version<Bands>], last_loaded: Date) -> History<Bands>? {
   claim if result is some(history) {
     history.versions == versions and history.last_loaded == last_loaded
   }
 
+  spec is_sound = is_history(versions, last_loaded)
+
+  claim (result is not none) == is_sound
+
   first = try versions.first()
   var history = History.new(first.key, first.from)
-  for version in versions[1..] {
+  for at, version in versions[1..] {
+    invariant if is_sound {
+      history.versions == versions[..at] + [Version { ..versions[at], until: none }]
+        and history.last_loaded == versions[at].from
+    }
+
     if version.from < history.last_loaded { return none }
     history.advance(version.key, version.from)
   }

@@ -58,17 +58,35 @@ pub spec fn ProfileTable.keeps_keys_of(self, earlier: ProfileTable<Bands>) -> Bo
   }
 }
 
+// Whether a table could hold these profiles.
+pub spec fn is_table<Bands: Key + Copy + Owned>(profiles: IdMap<Bands>) -> Bool {
+  counts_from_zero(profiles)
+    and next_number(profiles) == profiles.size()
+    and every j in 0..profiles.size() {
+      every i in 0..j { profiles.values[i] != profiles.values[j] }
+    }
+}
+
 // Rebuilds a table from its profiles, or returns none if two of them have the same bands, or if
 // their keys aren't the ones that a table gives out.
 pub fn ProfileTable.restore(take bands_by_key: IdMap<Bands>) -> ProfileTable<Bands>? {
   claim if result is some(table) { identical(table.bands_by_key, old bands_by_key) }
+  claim (result is not none) == is_table(old bands_by_key)
 
   if not counts_from_zero(bands_by_key) or next_number(bands_by_key) != u64(bands_by_key.size()) {
     return none
   }
 
   var keys_by_bands = Map<Bands, Id<Bands>>()
-  for key in bands_by_key.ids() {
+  for at, key in bands_by_key.ids() {
+    invariant every i in 0..at {
+      keys_by_bands.get(bands_by_key.values[i]) == bands_by_key.id_at(i)
+    }
+
+    invariant every bands, found in keys_by_bands {
+      bands_by_key.get(found) == bands and bands_by_key.position_of(found) < at
+    }
+
     if keys_by_bands.put(bands_by_key.at(key), key) is not none { return none }
   }
 
@@ -83,7 +101,7 @@ data Offered { number: u64 }
 
 // Returns the number of the key that the next profile would get. An IdMap shows that only to
 // `add_by`, so this starts to add one to a copy.
-fn next_number<Bands: Copy + Owned>(profiles: IdMap<Bands>) -> u64 {
+pub fn next_number<Bands: Copy + Owned>(profiles: IdMap<Bands>) -> u64 {
   var trial = copy profiles
   added = trial.add_by(key => fail Offered { number: key.number() }) catch offered {
     return offered.number

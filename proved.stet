@@ -1,7 +1,9 @@
 // The package's rules, in terms of what its users can read. This file is only here for its proofs.
 
+import idmap { IdMap }
 import time { Date }
-import ./profiles { Dimension, ProfileKey, Row, Saved, with_profiles }
+import ./profile_table { next_number }
+import ./profiles { Dimension, ProfileKey, Row, Saved, SavedCustomer, with_profiles }
 
 pub data Values { age: Int, income: Int, tier: Text }
 pub data Bands { age: Int, income: Int, tier: Text }
@@ -154,6 +156,13 @@ pub proof fn keys_count_up_from_zero(dimension: Dimension<Text, Bands>, key: Pro
   claim keys.has(key) == (dimension.bands_of(key) is not none)
 }
 
+pub proof fn each_customer_is_listed_once(dimension: Dimension<Text, Bands>, customer: Text) {
+  spec customers = dimension.customers()
+
+  claim customers.has(customer) == not dimension.versions(customer).is_empty()
+  claim every later in 0..customers.size { not customers[..later].has(customers[later]) }
+}
+
 pub proof fn versions_never_overlap(dimension: Dimension<Text, Bands>, customer: Text) {
   spec versions = dimension.versions(customer)
 
@@ -214,9 +223,68 @@ pub proof fn each_version_changes_a_band(dimension: Dimension<Text, Bands>, cust
 
 // Whatever was saved, a Dimension that's read back keeps the rules above.
 pub fn restore(take saved: Saved<Text, Bands>) -> Dimension<Text, Bands>? {
+  spec profiles = (old saved).profiles
+  spec entries = (old saved).customers
+
+  // Saved data is accepted exactly when it keeps the rules.
+  claim (result is not none)
+    == (has_sound_profiles(profiles) and has_sound_customers(entries, profiles))
+
+  // Each key means what it did.
   claim if result is some(dimension) {
-    every key: ProfileKey<Bands> { dimension.bands_of(key) == (old saved).profiles.get(key) }
+    every key: ProfileKey<Bands> { dimension.bands_of(key) == profiles.get(key) }
+  }
+
+  // No customer is dropped or added, and each has their own history.
+  claim if result is some(dimension) {
+    dimension.customers() == entries.map(entry => entry.customer) and every entry in entries {
+      dimension.versions(entry.customer) == entry.versions
+        and dimension.last_loaded(entry.customer) == entry.last_loaded
+    }
   }
 
   Dimension<Text, Bands>.from_stand_in(saved)
+}
+
+// No two profiles have the same bands, their keys count up from 0, and none has been removed.
+spec fn has_sound_profiles(profiles: IdMap<Bands>) -> Bool {
+  next_number(profiles) == profiles.size() and every at, bands in profiles.values {
+    profiles.id_at(at).number() == at
+      and every earlier in 0..at { profiles.values[earlier] != bands }
+  }
+}
+
+spec fn has_sound_customers(entries: [SavedCustomer<Text, Bands>], profiles: IdMap<Bands>) -> Bool {
+  every at, entry in entries {
+    (every earlier in 0..at { entries[earlier].customer != entry.customer })
+      and not entry.versions.is_empty()
+      and every i, version in entry.versions {
+        profiles.has(version.key)
+          and if entry.versions.get(i + 1) is some(next) {
+            version.until == next.from and version.from <= next.from and version.key != next.key
+          } else {
+            version.until is none and version.from <= entry.last_loaded
+          }
+      }
+  }
+}
+
+// Every Dimension that's saved is accepted, and answers as it did before.
+pub fn save_and_restore(dimension: Dimension<Text, Bands>) -> Dimension<Text, Bands>? {
+  claim result is some(restored)
+    and restored.keys() == dimension.keys()
+    and restored.customers() == dimension.customers()
+
+  claim if result is some(restored) {
+    every key: ProfileKey<Bands> { restored.bands_of(key) == dimension.bands_of(key) }
+  }
+
+  claim if result is some(restored) {
+    every customer: Text {
+      restored.versions(customer) == dimension.versions(customer)
+        and restored.last_loaded(customer) == dimension.last_loaded(customer)
+    }
+  }
+
+  Dimension<Text, Bands>.from_stand_in(dimension.stand_in())
 }

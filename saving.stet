@@ -19,6 +19,8 @@ pub Dimension<Customer, Bands> is StandIn {
     + "with unbroken versions whose keys resolve"
 
   fn stand_in(self) -> Saved<Customer, Bands> {
+    claim @is_saved_as(result) and result.is_sound()
+
     customers = @histories.map((customer, history) => {
       SavedCustomer { customer, versions: history.versions, last_loaded: history.last_loaded }
     })
@@ -27,9 +29,22 @@ pub Dimension<Customer, Bands> is StandIn {
   }
 
   fn from_stand_in(take saved: Saved<Customer, Bands>) -> Dimension<Customer, Bands>? {
+    spec given = old saved
+
+    claim (result is not none) == given.is_sound()
+    claim if result is some(dimension) { dimension.is_saved_as(given) }
+
     table = try ProfileTable.restore(saved.profiles)
     var histories = Map<Customer, History<Bands>>()
-    for entry in saved.customers {
+    for at, entry in saved.customers {
+      invariant histories.size == at
+      invariant histories.keys() == given.customers[..at].map(done => done.customer)
+      invariant every done in given.customers[..at] {
+        histories.get(done.customer) is some(history)
+          and history.versions == done.versions
+          and history.last_loaded == done.last_loaded
+      }
+
       if entry.versions.any(version => table.bands_of(version.key) is none) { return none }
       history = try History.restore(entry.versions, entry.last_loaded)
       if histories.put(entry.customer, history) is not none { return none }
@@ -37,4 +52,23 @@ pub Dimension<Customer, Bands> is StandIn {
 
     Dimension { table, histories }
   }
+}
+
+// Whether some Dimension could be saved as this.
+spec fn Saved.is_sound<Customer: Key + Copy + Owned, Bands: Key + Copy + Owned>(self) -> Bool {
+  profile_table.is_table(@profiles) and every at, entry in @customers {
+    history.is_history(entry.versions, entry.last_loaded)
+      and (every version in entry.versions { @profiles.has(version.key) })
+      and every earlier in 0..at { @customers[earlier].customer != entry.customer }
+  }
+}
+
+// Whether the saved data has the same profiles, and the same customers with the same histories.
+spec fn Dimension.is_saved_as(self, saved: Saved<Customer, Bands>) -> Bool {
+  identical(@table.bands_by_key, saved.profiles)
+    and @customers() == saved.customers.map(entry => entry.customer)
+    and every entry in saved.customers {
+      @versions(entry.customer) == entry.versions
+        and @last_loaded(entry.customer) == entry.last_loaded
+    }
 }
