@@ -1,103 +1,189 @@
 // Compares the package with a plain model, which keeps every accepted row and works out each answer
 // from those.
 
+import bytes { Bytes }
+import json { Json }
 import profiles { Dimension, Refusal, Row }
 import time { Date }
-import ../helpers { march }
 
 // There are few of each, so that generated loads often share customers, bands and dates.
 type Customer = ann | bo | cy
-type Day = Int where 1 <= it <= 5
 type Income = Int where 0 <= it <= 5
+type Tier = basic | gold
+type BandWidth = Int where 2 <= it <= 3
 
-data Load { day: Day, rows: List<Row<Customer, Income>> }
-data Fact { customer: Customer, day: Day, band: Int }
+// The ends of the calendar, and both sides of a new year and of a leap day.
+table Day    | date: Date {
+  first      | Date { year: 0, month: 1, day: 1 }
+  old_year   | Date { year: 2027, month: 12, day: 31 }
+  new_year   | Date { year: 2028, month: 1, day: 1 }
+  leap_day   | Date { year: 2028, month: 2, day: 29 }
+  after_leap | Date { year: 2028, month: 3, day: 1 }
+  last       | Date { year: 9999, month: 12, day: 31 }
+}
 
-fn income_band(income: Income) -> Int { income / 2 }
+data Values { income: Income, tier: Tier }
+data Bands { income: Int, tier: Text }
+
+// Each load has its own lookup, so thresholds change, and one income may have no band.
+data Lookup { width: BandWidth, unbanded: Income? }
+data NoBand { values: Values }
+
+type Restart = no | from_json | from_bytes
+data Load { date: Date, rows: List<Row<Customer, Values>>, lookup: Lookup, then: Restart }
+data Fact { customer: Customer, date: Date, bands: Bands }
+type Outcome = loaded | refused(Refusal) | no_band(Values)
+
+data Warehouse { dimension: Dimension<Customer, Bands> }
+Warehouse is Json, Bytes
+
+fn Lookup.bands(self, values: Values) -> Bands {
+  Bands { income: values.income / @width, tier: values.tier.name }
+}
 
 // Returns a customer's facts by date, and within a date in the order they came.
 fn facts_about(facts: [Fact], customer: Customer) -> List<Fact> {
-  facts.filter(fact => fact.customer == customer).sorted_by(fact => fact.day)
+  facts.filter(fact => fact.customer == customer).sorted_by(fact => fact.date.day_number())
 }
 
-fn band_on(facts: [Fact], customer: Customer, day: Int) -> Int? {
-  facts_about(facts, customer).last_where(fact => fact.day <= day)?.band
+fn bands_on(facts: [Fact], customer: Customer, date: Date) -> Bands? {
+  facts_about(facts, customer)
+    .last_where(fact => fact.date.day_number() <= date.day_number())?.bands
 }
 
-fn refusal_of(facts: [Fact], load: Load) -> Refusal? {
+fn outcome_of(facts: [Fact], load: Load) -> Outcome {
+  if load.rows.first_where(row => row.values.income == load.lookup.unbanded) is some(row) {
+    return :no_band(row.values)
+  }
+
   for at, row in load.rows {
-    band = income_band(row.values)
+    bands = load.lookup.bands(row.values)
     if load.rows[..at].any(
-      other => other.customer == row.customer and income_band(other.values) != band
+      other => other.customer == row.customer and load.lookup.bands(other.values) != bands
     ) {
-      return :conflicting(at)
+      return :refused(:conflicting(at))
     }
 
     latest = facts_about(facts, row.customer).last() else continue
-    if latest.day > load.day and band_on(facts, row.customer, load.day) != band {
-      return :late(at, march(latest.day))
+    if latest.date.day_number() > load.date.day_number()
+        and bands_on(facts, row.customer, load.date) != bands {
+      return :refused(:late(at, latest.date))
     }
   }
 
-  none
+  :loaded
 }
 
-// Returns the band, start and end of each run of facts that have the same band.
-fn versions_of(facts: [Fact], customer: Customer) -> List<(Int?, Date, Date?)> {
+// Returns the bands, start and end of each run of facts that have the same bands.
+fn versions_of(facts: [Fact], customer: Customer) -> List<(Bands?, Date, Date?)> {
   var changes = facts_about(facts, customer)
-  changes.dedup_by(fact => fact.band)
+  changes.dedup_by(fact => fact.bands)
   List.filled_by(changes.size, at => {
-    (
-      some(changes[at].band),
-      march(changes[at].day),
-      changes.get(at + 1).map(next => march(next.day)),
-    )
+    (some(changes[at].bands), changes[at].date, changes.get(at + 1)?.date)
   })
 }
 
-fn expect_agreement(dimension: Dimension<Customer, Int>, facts: [Fact]) {
-  // There's one key for each band, in the order they first came.
-  bands = Set.of(facts.map(fact => fact.band)).keys()
-  expect dimension.keys().map(key => copy dimension.bands_of(key)) == bands.map(band => some(band))
-  expect dimension.customers() == Set.of(facts.map(fact => fact.customer)).keys()
+// Returns the dates on which an answer could change, and those beside them.
+fn dates_to_try(facts: [Fact], customer: Customer) -> List<Date> {
+  var dates = Set.of(Day.all.map(day => day.date))
+  for fact in facts_about(facts, customer) {
+    dates.extend([-1, 0, 1].filter_map(days => fact.date.plus_days(days)))
+  }
 
+  dates.keys()
+}
+
+fn expect_agreement(dimension: Dimension<Customer, Bands>, facts: [Fact]) {
+  // There's one key for each combination of bands, numbered in the order they first came.
+  combinations = Set.of(facts.map(fact => fact.bands)).keys()
+  expect dimension.keys().size == combinations.size
+  for at, key in dimension.keys() {
+    expect key.number() == u64(at)
+    expect dimension.bands_of(key) == combinations[at] and dimension.key_of(combinations[at]) == key
+  }
+
+  expect dimension.customers() == Set.of(facts.map(fact => fact.customer)).keys()
   for customer in Customer.all {
     versions = dimension.versions(customer).map(version => {
       (copy dimension.bands_of(version.key), version.from, version.until)
     })
 
     expect versions == versions_of(facts, customer)
-    expect dimension.current_key(customer) == dimension.key_on(customer, march(31))
-    for day in 1..=6 {
-      expect dimension.bands_on(customer, march(day)) == band_on(facts, customer, day)
+    expect dimension.last_loaded(customer) == facts_about(facts, customer).last()?.date
+    expect dimension.current_key(customer) == dimension.key_on(customer, Day.last.date)
+    for date in dates_to_try(facts, customer) {
+      expect dimension.bands_on(customer, date) == bands_on(facts, customer, date)
     }
+  }
+}
+
+fn attempt(edit dimension: Dimension<Customer, Bands>, load: Load) -> Outcome {
+  dimension.load(load.date, load.rows, values => {
+    if values.income == load.lookup.unbanded { fail NoBand { values } }
+    load.lookup.bands(values)
+  }) catch failure {
+    return match failure {
+      Refusal(refusal) => :refused(refusal)
+      NoBand(no_band) => :no_band(no_band.values)
+    }
+  }
+
+  :loaded
+}
+
+fn restarted(take warehouse: Warehouse, restart: Restart) -> Warehouse? {
+  match restart {
+    :no => warehouse
+    :from_json => json.try_decode<Warehouse>(json.encode(warehouse))
+    :from_bytes => bytes.try_decode<Warehouse>(bytes.encode(warehouse))
   }
 }
 
 fn run_both(loads: [Load]) {
-  var dimension = Dimension<Customer, Int>.new(), facts = List<Fact>()
+  var warehouse = Warehouse { dimension: Dimension.new() }, facts = List<Fact>()
   for load in loads {
-    if refusal_of(facts, load) is some(expected) {
-      expect attempt(edit dimension, load) == expected
-    } else {
-      expect attempt(edit dimension, load) is none
+    expected = outcome_of(facts, load)
+    expect attempt(edit warehouse.dimension, load) == expected
+    if expected is :loaded {
       for row in load.rows {
-        facts.push(Fact { customer: row.customer, day: load.day, band: income_band(row.values) })
+        bands = load.lookup.bands(row.values)
+        facts.push(Fact { customer: row.customer, date: load.date, bands })
       }
     }
 
-    expect_agreement(dimension, facts)
+    warehouse = restarted(warehouse, load.then) else panic("it reads back")
+    expect_agreement(warehouse.dimension, facts)
   }
 }
 
-fn attempt(edit dimension: Dimension<Customer, Int>, load: Load) -> Refusal? {
-  dimension.load(march(load.day), load.rows, income_band) catch refusal { return refusal }
-  none
+test "any loads agree with the model" (
+  loads: List<(Day, List<Row<Customer, Values>>, Lookup, Restart)>,
+) {
+  run_both(loads.map(((day, rows, lookup, then)) => Load { date: day.date, rows, lookup, then }))
 }
 
-test "any loads agree with the model" (loads: List<Load>) { run_both(loads) }
+test "loads on any dates agree with the model" (loads: List<Load>) { run_both(loads) }
 
 // Loads of any size and order are mostly refused, so these are the ones that build long histories.
-test "one-row loads in date order agree with the model" (rows: List<(Day, Row<Customer, Income>)>) {
-  run_both(rows.sorted_by(((day, _)) => day).map(((day, row)) => Load { day, rows: [row] }))
+test "one-row loads in date order agree with the model" (
+  loads: List<(Day, Row<Customer, Values>, Lookup, Restart)>,
+) {
+  in_order = loads.sorted_by(((day, _, _, _)) => Int(day))
+  run_both(in_order.map(((day, row, lookup, then)) => Load {
+    date: day.date,
+    rows: [row],
+    lookup,
+    then,
+  }))
+}
+
+// A late row that agrees with the history is rare by chance, so this runs the same loads again.
+test "loads that are run twice agree with the model" (
+  loads: List<(Day, Row<Customer, Values>, Lookup)>,
+) {
+  once = loads
+    .sorted_by(((day, _, _)) => Int(day))
+    .map(((day, row, lookup)) => { Load { date: day.date, rows: [row], lookup, then: :no } })
+
+  run_both(once + once)
 }
