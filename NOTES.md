@@ -17,3 +17,4 @@
 - Nothing is ever removed. A profile outlives its last customer, and a customer's last version stays open.
 - Profiles are compared by their bands alone. So a lookup whose thresholds change moves a customer at their next load, and leaves old versions as they were.
 - Key numbers count up from 0, in the order that combinations are first loaded. A load that fails uses none up.
+- Every row is banded once, before any is checked. So a lookup's failure is reported ahead of any refusal.

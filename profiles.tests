@@ -149,3 +149,37 @@ expect "{Refusal.conflicting(2)}"
   == "rows[2] puts a customer in other bands than an earlier row does"
 
 expect "{Refusal.late(1, march(9))}" == "rows[1] would change a history that runs to 2026-03-09"
+
+test "each row is banded once, so a table that changes during a load can't split its answer" {
+  var dimension = Dimension<Text, Bool>.new()
+  with Thresholds = FixedThreshold { amount: 50_000 } {
+    Thresholds.high_income.answer_next(10_000)
+    dimension.load(march(1), [row("ann"), row("bo")], values => {
+      values.income >= Thresholds.high_income()
+    })
+
+    expect Thresholds.high_income.calls.size == 2
+  }
+
+  expect dimension.bands_on("ann", march(1)) == true and dimension.bands_on("bo", march(1)) == false
+}
+
+test "a lookup's failure is reported ahead of an earlier row's refusal" {
+  var dimension = with_ann_on(march(5))
+  rows = [row("ann", tier: :gold), row("bo", income: -1)]
+  expect dimension.load(march(1), rows, band) fails NegativeIncome {}
+}
+
+test "a history can run from the first possible date to the last" {
+  first = Date { year: 0, month: 1, day: 1 }
+  last = Date { year: 9999, month: 12, day: 31 }
+  var dimension = with_ann_on(first)
+  dimension.load(last, [row("ann", tier: :gold)], band)
+  expect spans(dimension, "ann") == [(first, last), (last, none)]
+  expect dimension.bands_on("ann", first)?.tier == :basic
+  expect dimension.bands_on("ann", Date { ..last, day: 30 })?.tier == :basic
+  expect dimension.bands_on("ann", last)?.tier == :gold
+
+  // This is the cost of a mistyped year. See the first open question in NOTES.md.
+  expect dimension.load(march(1), [row("ann", age: 40)], band) fails Refusal.late(0, last)
+}
