@@ -1,4 +1,5 @@
 import bytes { Bytes }
+import codec
 import json { Json }
 import profiles { Dimension, Refusal, Row }
 import ../helpers { march }
@@ -30,6 +31,17 @@ const saved: Text =
     + `{"customer":8,"versions":[{"key":[0,0],"from":"2026-03-20"}],"last_loaded":"2026-03-20"}]}}`
 
 expect json.encode(sample()) == saved
+
+// The same sample, as this version of the package writes it in bytes.
+const saved_hex: Text = "81e80d82fd734d846262626200008158e9456261736963626201008158e944676f6c64"
+  + "60a203a40e1d4a1a9807192950a203b815fa9b79a0192150192550620000192550e062010008193450a103b815"
+  + "fa9b79a0193450e0620000"
+
+test "bytes that an earlier version saved still read back" {
+  file = codec.from_hex(saved_hex) else panic("it's hex")
+  warehouse = bytes.try_decode<Warehouse>(file) else panic("it reads back")
+  expect json.encode(warehouse) == saved
+}
 
 test "loads carry on after a restart, with the same keys" {
   var warehouse = json.decode<Warehouse>(saved)
@@ -85,4 +97,32 @@ test "saved keys that don't count up from 0 are refused" {
 
   expect saved.contains(good)
   expect json.try_decode<Warehouse>(saved.replace(good, bad)) is none
+}
+
+// This has more profiles, customers and versions of one customer than a byte can count.
+test "hundreds of keys and histories keep their meaning across a restart" {
+  var warehouse = Warehouse { dimension: Dimension.new() }
+  for customer in 1..=300 {
+    load(edit warehouse, 1 + customer % 31, customer, "tier {customer}")
+    load(edit warehouse, 1 + customer / 10, 0, "tier {customer}")
+  }
+
+  var restored = if each(true, false) {
+    json.decode<Warehouse>(json.encode(warehouse))
+  } else {
+    bytes.try_decode<Warehouse>(bytes.encode(warehouse)) else panic("it reads back")
+  }
+
+  expect restored.dimension.customers() == warehouse.dimension.customers()
+  expect restored.dimension.versions(0) == warehouse.dimension.versions(0)
+  for customer in 1..=300 {
+    key = warehouse.dimension.current_key(customer) else panic("they were loaded")
+    expect restored.dimension.bands_of(key) == Bands { tier: "tier {customer}" }
+    expect restored.dimension.versions(customer) == warehouse.dimension.versions(customer)
+  }
+
+  load(edit restored, 31, 1, "tier 300")
+  load(edit restored, 31, 2, "new tier")
+  expect restored.dimension.current_key(1)?.number() == 299
+  expect restored.dimension.current_key(2)?.number() == 300
 }
