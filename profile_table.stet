@@ -39,9 +39,10 @@ pub fn ProfileTable.find_or_add(edit self, bands: Bands) -> Id<Bands> {
   claim @bands_by_key.values == with_profile(old @bands_by_key.values, bands)
 
   if @key_of(bands) is some(key) { return key }
-  spec before = @bands_by_key
   key = @bands_by_key.add(bands)
-  prove next_number(@bands_by_key) == next_number_after(before, bands)
+
+  // idmap doesn't promise this, and an importer's proofs can only use what it promises.
+  if peek_number(edit @bands_by_key) != u64(@bands_by_key.size()) { panic("ids count up by one") }
   @keys_by_bands[bands] = key
   key
 }
@@ -97,26 +98,20 @@ fn counts_from_zero<Bands>(profiles: IdMap<Bands>) -> Bool {
   every at in 0..profiles.size() { profiles.id_at(at).number() == u64(at) }
 }
 
-data Offered { number: u64 }
-
-// Returns the number of the key that the next profile would get. An IdMap shows that only to
-// `add_by`, so this starts to add one to a copy.
+// Returns the number of the key that the next profile would get.
 pub fn next_number<Bands: Copy + Owned>(profiles: IdMap<Bands>) -> u64 {
   var trial = copy profiles
-  added = trial.add_by(key => fail Offered { number: key.number() }) catch offered {
+  peek_number(edit trial)
+}
+
+data Offered { number: u64 }
+
+// The same, without the copy. An IdMap shows its next id only to `add_by`, so this starts to add a
+// value and then gives up, which changes nothing.
+fn peek_number<Bands>(edit profiles: IdMap<Bands>) -> u64 {
+  added = profiles.add_by(key => fail Offered { number: key.number() }) catch offered {
     return offered.number
   }
 
   added.number()
-}
-
-// A lemma for `find_or_add`, which is never run. It's ordinary code so that it can call `add`.
-fn next_number_after<Bands: Copy + Owned>(profiles: IdMap<Bands>, bands: Bands) -> u64 {
-  proved require counts_from_zero(profiles) and next_number(profiles) == profiles.size()
-
-  claim result == profiles.size() + 1
-
-  var grown = copy profiles
-  _ = grown.add(bands)
-  next_number(grown)
 }
