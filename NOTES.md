@@ -12,9 +12,10 @@
 4. A customer's versions never overlap, and leave no gaps.
 5. After a load, each customer in it has the bands of their row on its date. Other customers and earlier dates are as they were.
 6. A load that fails changes nothing.
+7. A Dimension that's saved reads back the same, and saved data that breaks one of these rules is refused.
 
 ## Other rules
 - Nothing is ever removed. A profile outlives its last customer, and a customer's last version stays open.
 - Profiles are compared by their bands alone. So a lookup whose thresholds change moves a customer at their next load, and leaves old versions as they were.
-- Key numbers count up from 0, in the order that combinations are first loaded. A load that fails uses none up.
+- Key numbers count up from 0, in the order that combinations are first loaded. A load that fails uses none up. Saved data whose keys are out of order, or that shows a profile was removed, is refused.
 - Every row is banded once, before any is checked. So a lookup's failure is reported ahead of any refusal.

@@ -55,18 +55,34 @@ If two loads on one date give a customer different bands, the later one wins. Th
 A key belongs to the Dimension that gave it out. To keep keys from one run to the next, put the Dimension in a record that you save, such as `data Warehouse is Json { dimension: Dimension<Text, Bands> }`. The package itself reads and writes no files.
 
 ## What's proved
-- Two versions have the same key exactly when they have the same bands.
-- No load changes what a key means, and the key of every version resolves.
+Keys and versions:
+- Two versions have the same key exactly when they have the same bands, and the key of every version resolves.
+- A customer's versions never overlap, and every day from their first date on is in one of them. Each has other bands than the one before.
+- `keys()` lists every key once, numbered from 0. `customers()` lists everyone who has a version, once.
+
+Loads:
+- No load changes what a key means. It adds just those profiles of its rows that are new, in the order of the rows.
 - Values that land in a customer's current bands add no version. A change adds one, and closes the previous one on the same date.
-- A customer's versions never overlap, and every day from their first date on is in one of them.
-- After a load, each customer in it has the bands of their row on its date. Other customers and earlier dates are as they were.
-- A load fails only for the reasons above, and then changes nothing.
+- After a load, each customer in it has the bands of their row on its date, and `last_loaded` is the later of that date and the one they had. Other customers and earlier dates are as they were.
+- A load fails exactly when a lookup fails, or a row is conflicting or late as described above, and then changes nothing.
 
-proved.stet states these, for text ids, a record of three bands, and any lookup that always gives the same values the same answer.
+Saving:
+- Every Dimension that's saved is accepted again, with the same keys, bands, customers, versions and dates.
+- Saved data is accepted exactly when it keeps the rules. So it's refused if it has a profile or a customer twice, keys that don't count up from 0, a key that doesn't resolve, a customer with no version, a gap, an overlap, a version that changes nothing, a last version that's closed, or a `last_loaded` before the last change.
+- What's accepted is read back as it stands. No customer is dropped, added or given another's versions.
 
-Saved data is checked as it's read, and is refused if it has a duplicate, keys that don't count up from 0, a key that doesn't resolve, a gap or an overlap.
+proved.stet states these. The proofs stop here:
+- They're for text ids, a record of three bands, and any lookup that always gives the same values the same answer.
+- They cover the calls that return, and don't rule out a panic, such as one in your lookup.
+- Those on saving reach as far as the `Saved` record that's handed to a format, and not to its JSON or bytes.
+
+## What's checked at run time
+- Saved data is checked against the rules above as it's read. An edit that keeps those rules, such as swapping the bands of two profiles, can't be noticed.
+- Each time a profile is added, the table checks that the next key's number follows on, since idmap doesn't promise that. proved.stet shows that the check passes with the idmap that it was proved against.
 
 ## What's only tested
-- That a saved Dimension reads back the same.
-- Which refusal and row a refused load reports, and what `keys()` and `customers()` list. These, and the proved rules, are compared with a plain model on generated loads.
-- Size: a million customers, loaded three times. Everything is held in memory.
+- That JSON and bytes carry a saved Dimension unchanged, and that files in today's layouts still read.
+- Which failure and row a failed load reports, the order of `customers()`, and that each row is banded once.
+- Other types of ids and bands. A plain model is compared with the package on generated loads, with any dates, lookups that change or fail, and restarts between loads.
+- That the compiler refuses a lookup that changes state, and that the example above proves and runs in a program of its own.
+- Size: a million customers and up to 1.1 million profiles, loaded three times, saved and read back. Everything is held in memory. With tens of thousands of profiles, use `stet build`, since a development build takes longer for each one that it adds.
