@@ -39,7 +39,7 @@ The types of the customer's id, the raw values and the bands are yours. `band` i
 | A Dimension's method | What it does |
 |-|-|
 | `load(effective, rows, band)` | Bands each row, and links its customer to that profile from that date on |
-| `versions(customer)` | Lists their versions, oldest first. Each has a `key`, and covers the days from `from` up to but not including `until`, which is none for the current one |
+| `versions(customer)` | Lists their versions, oldest first. Each has a `key`, and covers the days from `from` up to but not including `until`, which is none for the current one. Its `covers(date)` tests a day |
 | `current_key(customer)` | Returns the key of their current version |
 | `key_on(customer, date)`, `bands_on(customer, date)` | Return what they had on a date |
 | `last_loaded(customer)` | Returns the latest date that they've been loaded with |
@@ -57,7 +57,8 @@ A key belongs to the Dimension that gave it out. To keep keys from one run to th
 ## What's proved
 Keys and versions:
 - Two versions have the same key exactly when they have the same bands, and the key of every version resolves.
-- A customer's versions never overlap, and every day from their first date on is in one of them. Each has other bands than the one before.
+- A customer's versions never overlap, and every day from their first date on is in one of them. That's the only one whose `covers` is true, and `key_on` gives its key.
+- Each version has other bands than the one before.
 - `keys()` lists every key once, numbered from 0. `customers()` lists everyone who has a version, once.
 
 Loads:

@@ -200,6 +200,24 @@ pub proof fn versions_leave_no_gap(dimension: Dimension<Text, Bands>, customer: 
   }
 }
 
+// A caller who joins a dated fact to the versions by `covers` neither loses it nor counts it twice.
+pub proof fn one_version_covers_a_day(
+  dimension: Dimension<Text, Bands>,
+  customer: Text,
+  date: Date,
+) {
+  spec versions = dimension.versions(customer)
+  spec key = dimension.key_on(customer, date)
+
+  claim (key is not none) == any version in versions { version.covers(date) }
+  claim every version in versions { not version.covers(date) or version.key == key }
+  claim every later in 0..versions.size {
+    every earlier in 0..later {
+      not (versions[earlier].covers(date) and versions[later].covers(date))
+    }
+  }
+}
+
 pub proof fn the_last_version_is_current(dimension: Dimension<Text, Bands>, customer: Text) {
   claim if dimension.versions(customer).last() is some(last) {
     last.until is none

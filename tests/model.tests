@@ -113,6 +113,8 @@ fn expect_agreement(dimension: Dimension<Customer, Bands>, facts: [Fact]) {
     expect dimension.current_key(customer) == dimension.key_on(customer, Day.last.date)
     for date in dates_to_try(facts, customer) {
       expect dimension.bands_on(customer, date) == bands_on(facts, customer, date)
+      expect dimension.versions(customer).count(version => version.covers(date))
+        == Int(bands_on(facts, customer, date) is not none)
     }
   }
 }
