@@ -1,7 +1,7 @@
 # Notes
 
 ## Open questions about the spec
-1. **What should a late load do?** A row is late if its customer has already been loaded with a later date, even by a load that added no version. For now, a late row is accepted if the history already shows its bands on its date, so that an old load can be run again. Otherwise the load is refused, since it would rewrite history. This means that a date mistyped far into the future holds up those customers' changes until an earlier copy of the data is put back.
+1. **What should a late load do?** A row is late if its customer has already been loaded with a later date, even by a load that added no version. For now, a late row is accepted if the history already shows its bands on its date, so that an old load can be run again. Otherwise the load is refused, since it would rewrite history. This means that after a date is mistyped far into the future, any load that would change one of those customers is refused whole, until the mistake is undone as README.md describes. Should the package have a call that undoes a load, or refuse dates past a limit that the caller gives?
 2. **What if a customer's bands change twice on one date?** For now, the later load wins. The version that it replaces is closed on the date that it opened, so it stays on record but covers no day.
 3. **What if one load lists a customer twice?** For now, the rows count as one if they land in the same bands. Otherwise the load is refused, since nothing says which row is right.
 

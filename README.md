@@ -54,6 +54,13 @@ If two loads on one date give a customer different bands, the later one wins. Th
 
 A key belongs to the Dimension that gave it out. To keep keys from one run to the next, put the Dimension in a record that you save, such as `data Warehouse is Json { dimension: Dimension<Text, Bands> }`. The package itself reads and writes no files.
 
+To undo a load, such as one with a mistyped date, don't just put an earlier copy back. That copy doesn't know the keys given out since, and would give their numbers to other bands. Take its customers, and keep the latest profiles. `Saved` comes from this package too.
+
+```
+mixed = Saved { profiles: latest.stand_in().profiles, customers: earlier.stand_in().customers }
+undone = Dimension<Text, Bands>.from_stand_in(mixed) else panic("profiles are only ever added")
+```
+
 ## What's proved
 Keys and versions:
 - Two versions have the same key exactly when they have the same bands, and the key of every version resolves.
@@ -83,6 +90,7 @@ proved.stet states these. The proofs stop here:
 
 ## What's only tested
 - That JSON and bytes carry a saved Dimension unchanged, and that files in today's layouts still read.
+- The way to undo a load, above.
 - Which failure and row a failed load reports, the order of `customers()`, and that each row is banded once.
 - Other types of ids and bands. A plain model is compared with the package on generated loads, with any dates, lookups that change or fail, and restarts between loads.
 - That the compiler refuses a lookup that changes state, and that the example above proves and runs in a program of its own.

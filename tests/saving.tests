@@ -1,7 +1,7 @@
 import bytes { Bytes }
 import codec
 import json { Json }
-import profiles { Dimension, Refusal, Row }
+import profiles { Dimension, Refusal, Row, Saved }
 import ../helpers { march }
 
 data Bands { tier: Text }
@@ -125,4 +125,34 @@ test "hundreds of keys and histories keep their meaning across a restart" {
   load(edit restored, 31, 2, "new tier")
   expect restored.dimension.current_key(1)?.number() == 299
   expect restored.dimension.current_key(2)?.number() == 300
+}
+
+// Returns the sample after a load that was meant for March 21, and gave key 2 to platinum.
+fn with_mistyped_load() -> Warehouse {
+  var warehouse = sample()
+  load(edit warehouse, 31, 7, "platinum")
+  warehouse
+}
+
+test "an earlier copy that's put back whole gives later key numbers out again" {
+  key = with_mistyped_load().dimension.current_key(7) else panic("they were loaded")
+  var warehouse = json.decode<Warehouse>(saved)
+  load(edit warehouse, 21, 8, "silver")
+  expect warehouse.dimension.bands_of(key) == Bands { tier: "silver" }
+}
+
+// README.md gives this way to undo a load.
+test "earlier customers with the latest profiles undo a load, and every key keeps its meaning" {
+  earlier = json.decode<Warehouse>(saved).dimension
+  latest = with_mistyped_load().dimension
+  mixed = Saved { profiles: latest.stand_in().profiles, customers: earlier.stand_in().customers }
+  undone = Dimension<Int, Bands>.from_stand_in(mixed) else panic("profiles are only ever added")
+  expect undone.versions(7) == earlier.versions(7) and undone.last_loaded(7) == march(9)
+
+  var warehouse = json.decode<Warehouse>(json.encode(Warehouse { dimension: undone }))
+  load(edit warehouse, 21, 8, "silver")
+  load(edit warehouse, 21, 7, "platinum")
+  expect warehouse.dimension.current_key(8)?.number() == 3
+  expect warehouse.dimension.current_key(7) == latest.current_key(7)
+  expect latest.keys().all(key => warehouse.dimension.bands_of(key) == latest.bands_of(key))
 }
