@@ -2,7 +2,7 @@
 
 ## Open questions about the spec
 1. **What should a late load do?** A row is late if its customer has already been loaded with a later date, even by a load that added no version. For now, a late row is accepted if the history already shows its bands on its date, so that an old load can be run again. Otherwise the load is refused, since it would rewrite history. This means that after a date is mistyped far into the future, any load that would change one of those customers is refused whole, until the mistake is undone as README.md describes. Should the package have a call that undoes a load, or refuse dates past a limit that the caller gives?
-2. **What if a customer's bands change twice on one date?** For now, the later load wins. The version that it replaces is closed on the date that it opened, so it stays on record but covers no day.
+2. **What if a customer's bands change twice on one date?** For now, the later load wins. The version that it replaces is closed on the date that it opened, so it stays on record but covers no day. So running the first load again undoes the correction without warning, or is refused once the customer has a later date. And a change that's taken back on its date leaves two more versions, though no day's bands changed. The alternatives are to refuse a second change on one date, or to drop the version that it replaces.
 3. **What if one load lists a customer twice?** For now, the rows count as one if they land in the same bands. Otherwise the load is refused, since nothing says which row is right.
 
 ## Rules that must always hold

@@ -88,6 +88,27 @@ test "the later of two loads on one date wins" {
   expect dimension.bands_on("ann", march(1))?.tier == :gold
 }
 
+// This and the next show the costs of that rule. See the second open question in NOTES.md.
+test "a load that's run again undoes a correction of its date, or is refused after a later load" {
+  var dimension = with_ann_on(march(1))
+  dimension.load(march(1), [row("ann", tier: :gold)], band)
+
+  var moved_on = copy dimension
+  moved_on.load(march(5), [row("ann", tier: :gold)], band)
+  expect moved_on.load(march(1), [row("ann")], band) fails Refusal.late(0, march(5))
+
+  dimension.load(march(1), [row("ann")], band)
+  expect dimension.bands_on("ann", march(1))?.tier == :basic
+}
+
+test "a change that's taken back on its date leaves two versions, though no day's bands changed" {
+  var dimension = with_ann_on(march(1))
+  dimension.load(march(5), [row("ann", tier: :gold)], band)
+  dimension.load(march(5), [row("ann")], band)
+  expect spans(dimension, "ann") == [(march(1), march(5)), (march(5), march(5)), (march(5), none)]
+  expect dimension.key_on("ann", march(5)) == dimension.key_on("ann", march(4))
+}
+
 test "a customer may be listed twice only with the same bands" {
   var dimension = Dimension<Text, Bands>.new()
   rows = [row("ann"), row("bo"), row("ann", tier: :gold)]
