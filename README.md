@@ -61,6 +61,8 @@ mixed = Saved { profiles: latest.stand_in().profiles, customers: earlier.stand_i
 undone = Dimension<Text, Bands>.from_stand_in(mixed) else panic("profiles are only ever added")
 ```
 
+Saved data still reads after you add a case to a band, or a field with a default to the bands. If you remove a field and two profiles become the same, all of it is refused.
+
 ## What's proved
 Keys and versions:
 - Two versions have the same key exactly when they have the same bands, and the key of every version resolves.
@@ -85,12 +87,12 @@ proved.stet states these. The proofs stop here:
 - Those on saving reach as far as the `Saved` record that's handed to a format, and not to its JSON or bytes.
 
 ## What's checked at run time
-- Saved data is checked against the rules above as it's read. An edit that keeps those rules, such as swapping the bands of two profiles, can't be noticed.
-- Each time a profile is added, the table checks that the next key's number follows on, since idmap doesn't promise that. proved.stet shows that the check passes with the idmap that it was proved against.
+- Saved data is checked against the rules above as it's read. There's no checksum, so an edit or a damaged byte that keeps those rules, such as one that changes a profile's bands, can't be noticed.
+- Each time a profile is added, the table checks that the next key's number follows on, since idmap doesn't promise that. proved.stet shows that the check passes with the idmap that it was proved against. The check is still a `panic`, so code under `must not panic` can't call `load`. `must only panic explicitly` is fine.
 
 ## What's only tested
 - That JSON and bytes carry a saved Dimension unchanged, and that files in today's layouts still read.
-- The way to undo a load, above.
+- The way to undo a load, and reading saved data after the type of the bands has changed.
 - Which failure and row a failed load reports, the order of `customers()`, and that each row is banded once.
 - Other types of ids and bands. A plain model is compared with the package on generated loads, with any dates, lookups that change or fail, and restarts between loads.
 - That the compiler refuses a lookup that changes state, and that the example above proves and runs in a program of its own.

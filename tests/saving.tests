@@ -156,3 +156,30 @@ test "earlier customers with the latest profiles undo a load, and every key keep
   expect warehouse.dimension.current_key(7) == latest.current_key(7)
   expect latest.keys().all(key => warehouse.dimension.bands_of(key) == latest.bands_of(key))
 }
+
+type FewerTiers = basic | gold
+data OldBands { tier: FewerTiers, age: Int }
+data WiderBands { region: Text = "", tier: Tier, age: Int }
+data NarrowerBands { age: Int }
+data OldWarehouse is Json, Bytes { dimension: Dimension<Int, OldBands> }
+data WiderWarehouse is Json, Bytes { dimension: Dimension<Int, WiderBands> }
+data NarrowerWarehouse is Json { dimension: Dimension<Int, NarrowerBands> }
+
+test "saved bands may gain a case or a field, but two profiles may not become one" {
+  var before = OldWarehouse { dimension: Dimension.new() }
+  rows = [
+    Row { customer: 7, values: FewerTiers.basic },
+    Row { customer: 8, values: FewerTiers.gold },
+  ]
+  before.dimension.load(march(1), rows, tier => OldBands { tier, age: 30 })
+
+  wider = if each(true, false) {
+    json.decode<WiderWarehouse>(json.encode(before))
+  } else {
+    bytes.try_decode<WiderWarehouse>(bytes.encode(before)) else panic("it reads back")
+  }
+
+  expect wider.dimension.bands_on(8, march(1)) == WiderBands { tier: :gold, age: 30 }
+  expect wider.dimension.current_key(8)?.number() == 1
+  expect json.try_decode<NarrowerWarehouse>(json.encode(before)) is none
+}
