@@ -1,5 +1,8 @@
 // The package's rules, in terms of what its users can read. This file is only here for its proofs.
 
+// This covers the modules that it imports, so no call of the package can panic by itself.
+must not panic
+
 import idmap { IdMap }
 import time { Date }
 import ./profile_table { next_number }
