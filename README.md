@@ -81,19 +81,20 @@ Saving:
 - Saved data is accepted exactly when it keeps the rules. So it's refused if it has a profile or a customer twice, keys that don't count up from 0, a key that doesn't resolve, a customer with no version, a gap, an overlap, a version that changes nothing, a last version that's closed, or a `last_loaded` before the last change.
 - What's accepted is read back as it stands. No customer is dropped, added or given another's versions.
 
+None of the package's calls panics by itself, so code under `must not panic` can call `load`.
+
 proved.stet states these. The proofs stop here:
 - They're for text ids, a record of three bands, and any lookup that always gives the same values the same answer.
-- They cover the calls that return, and don't rule out a panic, such as one in your lookup.
+- They cover the calls that return. They don't rule out a panic in your lookup, or running out of memory.
 - Those on saving reach as far as the `Saved` record that's handed to a format, and not to its JSON or bytes.
 
 ## What's checked at run time
 - Saved data is checked against the rules above as it's read. There's no checksum, so an edit or a damaged byte that keeps those rules, such as one that changes a profile's bands, can't be noticed.
-- Each time a profile is added, the table checks that the next key's number follows on, since idmap doesn't promise that. proved.stet shows that the check passes with the idmap that it was proved against. The check is still a `panic`, so code under `must not panic` can't call `load`. `must only panic explicitly` is fine.
 
 ## What's only tested
 - That JSON and bytes carry a saved Dimension unchanged, and that files in today's layouts still read.
 - The way to undo a load, and reading saved data after the type of the bands has changed.
 - Which failure and row a failed load reports, the order of `customers()`, and that each row is banded once.
 - Other types of ids and bands. A plain model is compared with the package on generated loads, with any dates, lookups that change or fail, and restarts between loads.
-- That the compiler refuses a lookup that changes state, and that the example above proves and runs in a program of its own.
+- That the compiler refuses a lookup that changes state, and that the example above and a job under `must not panic` each prove and run in a program of their own.
 - Size: a million customers and up to 1.1 million profiles, loaded three times, saved and read back. Everything is held in memory. With tens of thousands of profiles, use `stet build`, since a development build takes longer for each one that it adds.

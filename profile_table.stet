@@ -41,8 +41,11 @@ pub fn ProfileTable.find_or_add(edit self, bands: Bands) -> Id<Bands> {
   if @key_of(bands) is some(key) { return key }
   key = @bands_by_key.add(bands)
 
-  // idmap doesn't promise this, and an importer's proofs can only use what it promises.
-  if peek_number(edit @bands_by_key) != u64(@bands_by_key.size()) { panic("ids count up by one") }
+  // The next key can't reuse a slot, which is an id's low 32 bits, since each one is taken. An
+  // importer proves this function again, and test/must_not_panic.sh shows that it needs this step.
+  spec slot = next_number(@bands_by_key) % (1 << 32)
+  prove if slot < @size() { @bands_by_key.id_at(slot).number() == slot }
+
   @keys_by_bands[bands] = key
   key
 }
@@ -98,18 +101,13 @@ fn counts_from_zero<Bands>(profiles: IdMap<Bands>) -> Bool {
   every at in 0..profiles.size() { profiles.id_at(at).number() == u64(at) }
 }
 
-// Returns the number of the key that the next profile would get.
-pub fn next_number<Bands: Copy + Owned>(profiles: IdMap<Bands>) -> u64 {
-  var trial = copy profiles
-  peek_number(edit trial)
-}
-
 data Offered { number: u64 }
 
-// The same, without the copy. An IdMap shows its next id only to `add_by`, so this starts to add a
-// value and then gives up, which changes nothing.
-fn peek_number<Bands>(edit profiles: IdMap<Bands>) -> u64 {
-  added = profiles.add_by(key => fail Offered { number: key.number() }) catch offered {
+// Returns the number of the key that the next profile would get. An IdMap shows that only to
+// `add_by`, so this starts to add one to a copy.
+pub fn next_number<Bands: Copy + Owned>(profiles: IdMap<Bands>) -> u64 {
+  var trial = copy profiles
+  added = trial.add_by(key => fail Offered { number: key.number() }) catch offered {
     return offered.number
   }
 

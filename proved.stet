@@ -159,18 +159,6 @@ pub proof fn keys_count_up_from_zero(dimension: Dimension<Text, Bands>, key: Pro
   claim keys.has(key) == (dimension.bands_of(key) is not none)
 }
 
-// The profile table checks this after each new profile, and would panic if it were false. The proof
-// looks inside idmap, so it can't be made in a program that imports this package.
-pub fn the_next_key_follows_on(take profiles: IdMap<Bands>, bands: Bands) -> Bool {
-  require every at in 0..profiles.size() { profiles.id_at(at).number() == u64(at) }
-  require next_number(profiles) == u64(profiles.size())
-
-  claim result
-
-  _ = profiles.add(bands)
-  next_number(profiles) == u64(profiles.size())
-}
-
 pub proof fn each_customer_is_listed_once(dimension: Dimension<Text, Bands>, customer: Text) {
   spec customers = dimension.customers()
 
