@@ -50,7 +50,7 @@ A load is all or nothing. It fails with your lookup's own failure, or with a `Re
 - `:conflicting(row)`: the load lists a customer twice, in different bands.
 - `:late(row, last_loaded)`: the customer has been loaded with a later date, and this row would change their history. A late row that agrees with it is accepted, and changes nothing.
 
-If two loads on one date give a customer different bands, the later one wins. The replaced version stays on record with `until` equal to `from`, so it covers no day.
+If two loads on one date give a customer different bands, the later one wins. Its bands take the place of a version that began on that date. If they're the bands of the version before, that one is open again. The replaced version goes, so a customer and a start date identify a version, but its profile keeps its key. **Running a load again can undo a correction of the same date,** since it's then the later one.
 
 A key belongs to the Dimension that gave it out. To keep keys from one run to the next, put the Dimension in a record that you save, such as `data Warehouse is Json { dimension: Dimension<Text, Bands> }`. The package itself reads and writes no files.
 
@@ -61,25 +61,27 @@ mixed = Saved { profiles: latest.stand_in().profiles, customers: earlier.stand_i
 undone = Dimension<Text, Bands>.from_stand_in(mixed) else panic("profiles are only ever added")
 ```
 
+Earlier releases of this package kept a replaced version on record, covering no day. Their saved data still reads. Those versions are dropped as it's read, and neighbours that are left with the same key are joined.
+
 Saved data still reads after you add a case to a band, or a field with a default to the bands. If you remove a field and two profiles become the same, all of it is refused.
 
 ## What's proved
 Keys and versions:
 - Two versions have the same key exactly when they have the same bands, and the key of every version resolves.
 - A customer's versions never overlap, and every day from their first date on is in one of them. That's the only one whose `covers` is true, and `key_on` gives its key.
-- Each version has other bands than the one before.
+- Each version has other bands than the one before, and covers at least one day, so no two of a customer's versions start on the same date.
 - `keys()` lists every key once, numbered from 0. `customers()` lists everyone who has a version, once.
 
 Loads:
 - No load changes what a key means. It adds just those profiles of its rows that are new, in the order of the rows.
-- Values that land in a customer's current bands add no version. A change adds one, and closes the previous one on the same date.
+- Values that land in a customer's current bands add no version. A change adds one, and closes the previous one on the same date. If the current version began on that date, the change replaces it, or opens the one before again, as described above.
 - After a load, each customer in it has the bands of their row on its date, and `last_loaded` is the later of that date and the one they had. Other customers and earlier dates are as they were.
 - A load fails exactly when a lookup fails, or a row is conflicting or late as described above, and then changes nothing.
 
 Saving:
 - Every Dimension that's saved is accepted again, with the same keys, bands, customers, versions and dates.
-- Saved data is accepted exactly when it keeps the rules. So it's refused if it has a profile or a customer twice, keys that don't count up from 0, a key that doesn't resolve, a customer with no version, a gap, an overlap, a version that changes nothing, a last version that's closed, or a `last_loaded` before the last change.
-- What's accepted is read back as it stands. No customer is dropped, added or given another's versions.
+- Saved data is accepted exactly when it keeps the rules. So it's refused if it has a profile or a customer twice, keys that don't count up from 0, a key that doesn't resolve, a customer with no version, a gap, an overlap, a version that changes nothing, a last version that's closed, or a `last_loaded` before the last change. A version that covers no day is allowed, and is checked like any other.
+- What's accepted keeps its keys, its customers, each customer's key on every day, and each `last_loaded`. A customer's versions are read back as they stand, unless one of them covers no day.
 
 None of the package's calls panics by itself, so code under `must not panic` can call `load`.
 

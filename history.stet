@@ -19,6 +19,7 @@ pub type History<Bands> {
   pub readonly last_loaded: Date,
 } where versions.size > 0
   claim is_timeline(@versions)
+  claim each_covers_a_day(@versions)
   claim every i in 1..@versions.size { @versions[i].key != @versions[i - 1].key }
   claim @versions[@versions.size - 1].from <= @last_loaded
 
@@ -28,6 +29,11 @@ pub spec fn is_timeline<Bands>(versions: [Version<Bands>]) -> Bool {
     versions[i].until == versions.get(i + 1)?.from
       and every j in 0..i { versions[j].from <= versions[i].from }
   }
+}
+
+// Whether no two versions of a timeline start on the same date.
+pub spec fn each_covers_a_day<Bands>(versions: [Version<Bands>]) -> Bool {
+  every i in 1..versions.size { versions[i - 1].from < versions[i].from }
 }
 
 pub fn History.new(key: Id<Bands>, from: Date) -> History<Bands> {
@@ -51,30 +57,47 @@ pub fn History.key_on(self, date: Date) -> Id<Bands>? {
 pub fn History.advance(edit self, key: Id<Bands>, effective: Date) {
   proved require effective >= @last_loaded
 
+  spec was = old @versions
   spec current = (old self).current()
+  spec earlier = was[..was.size - 1]
+  spec opened = Version { key, from: effective, until: none }
 
   claim @last_loaded == effective
   claim @versions
     == if key == current.key {
-      old @versions
+      was
+    } else if current.from < effective {
+      earlier + [Version { ..current, until: effective }, opened]
+    } else if earlier.last() is some(previous) and previous.key == key {
+      was[..was.size - 2] + [Version { ..previous, until: none }]
     } else {
-      (old @versions)[..old @versions.size - 1]
-        + [Version { ..current, until: effective }, Version { key, from: effective, until: none }]
+      earlier + [opened]
     }
 
   claim every date: Date {
     @key_on(date) == if date >= effective { some(key) } else { (old self).key_on(date) }
   }
 
+  last = @versions.size - 1
   if key != @current().key {
-    @versions[@versions.size - 1].until = effective
-    @versions.push(Version { key, from: effective, until: none })
+    if @current().from < effective {
+      @versions[last].until = effective
+      @versions.push(Version { key, from: effective, until: none })
+    } else if last > 0 and @versions[last - 1].key == key {
+      // A change is taken back on its date, so the version before it carries on.
+      @versions.truncate(last)
+      @versions[last - 1].until = none
+    } else {
+      // Closing the current version on its first day would leave it covering none.
+      @versions[last].key = key
+    }
   }
 
   @last_loaded = effective
 }
 
-// Whether some series of loads could have left these versions, and this date.
+// Whether these versions and this date could have been saved. Earlier releases of the package kept
+// a version that was replaced on its first day, so some may cover no day.
 pub spec fn is_history<Bands>(versions: [Version<Bands>], last_loaded: Date) -> Bool {
   versions.last() is some(last)
     and last.from <= last_loaded
@@ -82,28 +105,64 @@ pub spec fn is_history<Bands>(versions: [Version<Bands>], last_loaded: Date) -> 
     and every i in 1..versions.size { versions[i].key != versions[i - 1].key }
 }
 
-// Rebuilds a history, or returns none if no series of loads could have left these versions.
+// Whether this has the key that the saved versions give each day, and none before they start. If
+// each of them covers a day, they're kept as they are.
+pub spec fn History.is_read_from(self, saved: [Version<Bands>]) -> Bool {
+  saved.first()?.from == @versions[0].from
+    and (every version in saved {
+      every date: Date { not version.covers(date) or @key_on(date) == version.key }
+    })
+    and (not each_covers_a_day(saved) or @versions == saved)
+}
+
+// Rebuilds a history, or returns none if these versions couldn't have been saved. It replays them
+// as changes, which drops those that cover no day, and joins neighbours that have the same key.
 pub fn History.restore(versions: [Version<Bands>], last_loaded: Date) -> History<Bands>? {
+  claim (result is not none) == is_history(versions, last_loaded)
   claim if result is some(history) {
-    history.versions == versions and history.last_loaded == last_loaded
+    history.is_read_from(versions) and history.last_loaded == last_loaded
   }
 
-  spec is_sound = is_history(versions, last_loaded)
-
-  claim (result is not none) == is_sound
+  claim if result is some(history) {
+    every kept in history.versions {
+      any version in versions { version.key == kept.key }
+    }
+  }
 
   first = try versions.first()
   var history = History.new(first.key, first.from)
   for at, version in versions[1..] {
-    invariant if is_sound {
-      history.versions == versions[..at] + [Version { ..versions[at], until: none }]
-        and history.last_loaded == versions[at].from
+    invariant history.last_loaded == versions[at].from and history.current().key == versions[at].key
+    invariant history.versions[0].from == first.from
+    invariant every kept in history.versions {
+      any saved in versions { saved.key == kept.key }
     }
 
-    if version.from < history.last_loaded { return none }
+    invariant every i in 0..at {
+      versions[i].until == versions[i + 1].from and versions[i].key != versions[i + 1].key
+    }
+
+    invariant every j in 0..=at {
+      every i in 0..j { versions[i].from <= versions[j].from }
+    }
+
+    invariant every done in versions[..at] {
+      every date: Date { not done.covers(date) or history.key_on(date) == done.key }
+    }
+
+    invariant if each_covers_a_day(versions) {
+      history.versions == versions[..at] + [Version { ..versions[at], until: none }]
+    }
+
+    previous = versions[at]
+    if previous.until != version.from or version.from < previous.from { return none }
+    if version.key == previous.key { return none }
     history.advance(version.key, version.from)
   }
 
-  if history.versions != versions or last_loaded < history.last_loaded { return none }
+  if versions[versions.size - 1].until is not none or last_loaded < history.last_loaded {
+    return none
+  }
+
   History { ..history, last_loaded }
 }

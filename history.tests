@@ -28,10 +28,9 @@ test "the day of a change belongs to the new version" {
   expect not history.versions[0].covers(march(10)) and history.versions[1].covers(march(10))
 }
 
-test "a version that's replaced on its first day stays on record, and covers no day" {
+test "a version that's replaced on its first day goes" {
   var history = History.new(low, march(1))
   history.advance(high, march(1))
-  expect history.versions[0] == Version { key: low, from: march(1), until: march(1) }
-  expect not history.versions[0].covers(march(1))
+  expect history.versions == [Version { key: high, from: march(1), until: none }]
   expect history.key_on(march(1)) == high
 }

@@ -148,7 +148,7 @@ pub fn Dimension.keys(self) -> List<ProfileKey<Bands>> { @table.keys() }
 // Returns what a key means, or none if it was never given out.
 pub fn Dimension.bands_of(self, key: ProfileKey<Bands>) -> read Bands? { @table.bands_of(key) }
 
-// Returns the key of a combination of bands, or none if no customer has had it.
+// Returns the key of a combination of bands, or none if no load has brought it.
 pub fn Dimension.key_of(self, bands: Bands) -> ProfileKey<Bands>? { @table.key_of(bands) }
 
 // Returns every customer, in the order they were first loaded.
@@ -216,6 +216,9 @@ spec fn Dimension.has_recorded(
 ) -> Bool {
   was = before.versions(customer)
   now = @versions(customer)
+
+  // A change keeps the versions that began before its date.
+  kept = if was.last()?.from == effective { was.size - 1 } else { was.size }
   @bands_on(customer, effective) == bands
     and (every date: Date {
       date >= effective or @key_on(customer, date) == before.key_on(customer, date)
@@ -229,9 +232,10 @@ spec fn Dimension.has_recorded(
     and if before.bands_on(customer, effective) == bands {
       now == was
     } else {
-      now.size == was.size + 1
-        and now[was.size].from == effective
-        and @bands_of(now[was.size].key) == bands
-        and every i in 0..was.size { now[i].key == was[i].key and now[i].from == was[i].from }
+      (if kept > 0 and before.bands_of(was[kept - 1].key) == bands {
+        now.size == kept
+      } else {
+        now.size == kept + 1 and now[kept].from == effective and @bands_of(now[kept].key) == bands
+      }) and every i in 0..kept { now[i].key == was[i].key and now[i].from == was[i].from }
     }
 }

@@ -84,11 +84,10 @@ test "nothing is known of a stranger, or of a customer before their first load" 
 test "the later of two loads on one date wins" {
   var dimension = with_ann_on(march(1))
   dimension.load(march(1), [row("ann", tier: :gold)], band)
-  expect spans(dimension, "ann") == [(march(1), march(1)), (march(1), none)]
+  expect spans(dimension, "ann") == [(march(1), none)]
   expect dimension.bands_on("ann", march(1))?.tier == :gold
 }
 
-// This and the next show the costs of that rule. See the second open question in NOTES.md.
 test "a load that's run again undoes a correction of its date, or is refused after a later load" {
   var dimension = with_ann_on(march(1))
   dimension.load(march(1), [row("ann", tier: :gold)], band)
@@ -101,11 +100,11 @@ test "a load that's run again undoes a correction of its date, or is refused aft
   expect dimension.bands_on("ann", march(1))?.tier == :basic
 }
 
-test "a change that's taken back on its date leaves two versions, though no day's bands changed" {
+test "a change that's taken back on its date leaves no version" {
   var dimension = with_ann_on(march(1))
   dimension.load(march(5), [row("ann", tier: :gold)], band)
   dimension.load(march(5), [row("ann")], band)
-  expect spans(dimension, "ann") == [(march(1), march(5)), (march(5), march(5)), (march(5), none)]
+  expect spans(dimension, "ann") == [(march(1), none)]
   expect dimension.key_on("ann", march(5)) == dimension.key_on("ann", march(4))
 }
 
@@ -201,6 +200,6 @@ test "a history can run from the first possible date to the last" {
   expect dimension.bands_on("ann", Date { ..last, day: 30 })?.tier == :basic
   expect dimension.bands_on("ann", last)?.tier == :gold
 
-  // This is the cost of a mistyped year. See the first open question in NOTES.md.
+  // This is the cost of a mistyped year. README.md says how to undo that load.
   expect dimension.load(march(1), [row("ann", age: 40)], band) fails Refusal.late(0, last)
 }

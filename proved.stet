@@ -62,18 +62,26 @@ pub fn load(
     }
   }
 
-  // Other bands add one version, close the previous one on the same date, and keep the rest.
+  // Other bands add one version, close the previous one on the same date, and keep the rest. If the
+  // current version began on that date they take its place, and if they're the bands of the version
+  // before, that one is open again.
   claim if succeeds {
     every row in rows {
       was = before.versions(row.customer)
       now = dimension.versions(row.customer)
+      kept = if was.last()?.from == effective { was.size - 1 } else { was.size }
       if before.bands_on(row.customer, effective) == lookup.get(row.values) {
         now == was
       } else {
-        now.size == was.size + 1
-          and now[was.size].from == effective
-          and (was.is_empty() or now[was.size - 1].until == effective)
-          and every i in 0..was.size { now[i].key == was[i].key and now[i].from == was[i].from }
+        (if kept < was.size
+            and kept > 0
+            and before.bands_of(was[kept - 1].key) == lookup.get(row.values) {
+          now.size == kept and now[kept - 1].until is none
+        } else {
+          now.size == kept + 1
+            and now[kept].from == effective
+            and (kept == 0 or now[kept - 1].until == effective)
+        }) and every i in 0..kept { now[i].key == was[i].key and now[i].from == was[i].from }
       }
     }
   }
@@ -176,6 +184,16 @@ pub proof fn versions_never_overlap(dimension: Dimension<Text, Bands>, customer:
   }
 }
 
+// So a customer and a start date are a key for the link table.
+pub proof fn each_version_covers_a_day(dimension: Dimension<Text, Bands>, customer: Text) {
+  spec versions = dimension.versions(customer)
+
+  claim every version in versions { version.covers(version.from) }
+  claim every later in 0..versions.size {
+    every earlier in 0..later { versions[earlier].from < versions[later].from }
+  }
+}
+
 // From a customer's first date on, every day is in a version, and `key_on` gives that one's key.
 pub proof fn versions_leave_no_gap(dimension: Dimension<Text, Bands>, customer: Text, date: Date) {
   spec versions = dimension.versions(customer)
@@ -256,11 +274,32 @@ pub fn restore(take saved: Saved<Text, Bands>) -> Dimension<Text, Bands>? {
     every key: ProfileKey<Bands> { dimension.bands_of(key) == profiles.get(key) }
   }
 
-  // No customer is dropped or added, and each has their own history.
+  // No customer is dropped or added, and each has their own history. It's as it was saved, unless
+  // it had a version that covers no day.
   claim if result is some(dimension) {
     dimension.customers() == entries.map(entry => entry.customer) and every entry in entries {
-      dimension.versions(entry.customer) == entry.versions
-        and dimension.last_loaded(entry.customer) == entry.last_loaded
+      dimension.last_loaded(entry.customer) == entry.last_loaded
+        and (dimension.versions(entry.customer) == entry.versions
+          or any version in entry.versions { version.until == version.from })
+    }
+  }
+
+  // Either way, they have the key that was saved for each day, and none before their first.
+  claim if result is some(dimension) {
+    every entry in entries {
+      every version in entry.versions {
+        every date: Date {
+          if version.covers(date) { dimension.key_on(entry.customer, date) == version.key }
+        }
+      }
+    }
+  }
+
+  claim if result is some(dimension) {
+    every entry in entries {
+      every date: Date {
+        if date < entry.versions[0].from { dimension.key_on(entry.customer, date) is none }
+      }
     }
   }
 

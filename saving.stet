@@ -32,16 +32,20 @@ pub Dimension<Customer, Bands> is StandIn {
     spec given = old saved
 
     claim (result is not none) == given.is_sound()
-    claim if result is some(dimension) { dimension.is_saved_as(given) }
+    claim if result is some(dimension) { dimension.is_read_from(given) }
 
     table = try ProfileTable.restore(saved.profiles)
     var histories = Map<Customer, History<Bands>>()
     for at, entry in saved.customers {
       invariant histories.size == at
       invariant histories.keys() == given.customers[..at].map(done => done.customer)
+      invariant every j in 0..at {
+        every i in 0..j { given.customers[i].customer != given.customers[j].customer }
+      }
+
       invariant every done in given.customers[..at] {
         histories.get(done.customer) is some(history)
-          and history.versions == done.versions
+          and history.is_read_from(done.versions)
           and history.last_loaded == done.last_loaded
       }
 
@@ -54,7 +58,7 @@ pub Dimension<Customer, Bands> is StandIn {
   }
 }
 
-// Whether some Dimension could be saved as this.
+// Whether this release of the package, or an earlier one, could have saved this.
 spec fn Saved.is_sound<Customer: Key + Copy + Owned, Bands: Key + Copy + Owned>(self) -> Bool {
   profile_table.is_table(@profiles) and every at, entry in @customers {
     history.is_history(entry.versions, entry.last_loaded)
@@ -70,5 +74,16 @@ spec fn Dimension.is_saved_as(self, saved: Saved<Customer, Bands>) -> Bool {
     and every entry in saved.customers {
       @versions(entry.customer) == entry.versions
         and @last_loaded(entry.customer) == entry.last_loaded
+    }
+}
+
+// The same, except that saved versions which cover no day have gone.
+spec fn Dimension.is_read_from(self, saved: Saved<Customer, Bands>) -> Bool {
+  identical(@table.bands_by_key, saved.profiles)
+    and @customers() == saved.customers.map(entry => entry.customer)
+    and every entry in saved.customers {
+      @histories.get(entry.customer) is some(history)
+        and history.is_read_from(entry.versions)
+        and history.last_loaded == entry.last_loaded
     }
 }

@@ -74,9 +74,12 @@ fn outcome_of(facts: [Fact], load: Load) -> Outcome {
   :loaded
 }
 
-// Returns the bands, start and end of each run of facts that have the same bands.
+// Returns the bands, start and end of each run of days that have the same bands. Only the last fact
+// of a date counts.
 fn versions_of(facts: [Fact], customer: Customer) -> List<(Bands?, Date, Date?)> {
-  var changes = facts_about(facts, customer)
+  var changes =
+    facts_about(facts, customer).filter(fact => bands_on(facts, customer, fact.date) == fact.bands)
+
   changes.dedup_by(fact => fact.bands)
   List.filled_by(changes.size, at => {
     (some(changes[at].bands), changes[at].date, changes.get(at + 1)?.date)

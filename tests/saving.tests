@@ -104,7 +104,10 @@ test "hundreds of keys and histories keep their meaning across a restart" {
   var warehouse = Warehouse { dimension: Dimension.new() }
   for customer in 1..=300 {
     load(edit warehouse, 1 + customer % 31, customer, "tier {customer}")
-    load(edit warehouse, 1 + customer / 10, 0, "tier {customer}")
+    date = march(1).plus_days(customer) else panic("it's within a year")
+    warehouse.dimension.load(date, [Row { customer: 0, values: customer }], n => Bands {
+      tier: "tier {n}",
+    })
   }
 
   var restored = if each(true, false) {
@@ -115,6 +118,7 @@ test "hundreds of keys and histories keep their meaning across a restart" {
 
   expect restored.dimension.customers() == warehouse.dimension.customers()
   expect restored.dimension.versions(0) == warehouse.dimension.versions(0)
+  expect restored.dimension.versions(0).size == 300
   for customer in 1..=300 {
     key = warehouse.dimension.current_key(customer) else panic("they were loaded")
     expect restored.dimension.bands_of(key) == Bands { tier: "tier {customer}" }
