@@ -70,6 +70,7 @@ Keys and versions:
 - Two versions have the same key exactly when they have the same bands, and the key of every version resolves.
 - A customer's versions never overlap, and every day from their first date on is in one of them. That's the only one whose `covers` is true, and `key_on` gives its key.
 - Each version has other bands than the one before, and covers at least one day, so no two of a customer's versions start on the same date.
+- A customer's versions, with their dates and bands, depend only on the bands that they had on each day, and not on loads that were replaced. Key numbers do depend on those loads.
 - `keys()` lists every key once, numbered from 0. `customers()` lists everyone who has a version, once.
 
 Loads:
@@ -94,7 +95,7 @@ proved.stet states these. The proofs stop here:
 - Saved data is checked against the rules above as it's read. There's no checksum, so an edit or a damaged byte that keeps those rules, such as one that changes a profile's bands, can't be noticed.
 
 ## What's only tested
-- That JSON and bytes carry a saved Dimension unchanged, and that files in today's layouts still read.
+- That JSON and bytes carry a saved Dimension unchanged, and that files that earlier releases saved still read.
 - The way to undo a load, and reading saved data after the type of the bands has changed.
 - Which failure and row a failed load reports, the order of `customers()`, and that each row is banded once.
 - Other types of ids and bands. A plain model is compared with the package on generated loads, with any dates, lookups that change or fail, and restarts between loads.

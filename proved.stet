@@ -260,6 +260,89 @@ pub proof fn each_version_changes_a_band(dimension: Dimension<Text, Bands>, cust
   }
 }
 
+// If a customer has the same bands on each day in two Dimensions, they have the same versions in
+// both, whatever loads led there. Only the keys' numbers may differ, since a replaced load uses
+// one.
+pub proof fn versions_depend_only_on_the_days(
+  a: Dimension<Text, Bands>,
+  b: Dimension<Text, Bands>,
+  customer: Text,
+  at: Size,
+) {
+  require every date: Date { a.bands_on(customer, date) == b.bands_on(customer, date) }
+
+  claim have_same_start(a, b, customer, at)
+  claim a.versions(customer).get(at)?.until == b.versions(customer).get(at)?.until
+
+  starts_agree(a, b, customer, at)
+  starts_agree(a, b, customer, at + 1)
+}
+
+// Whether both have a version at this position, from the same date in the same bands, or neither
+// has.
+spec fn have_same_start(
+  a: Dimension<Text, Bands>,
+  b: Dimension<Text, Bands>,
+  customer: Text,
+  at: Int,
+) -> Bool {
+  of_a = a.versions(customer)
+  of_b = b.versions(customer)
+  if 0 <= at < of_a.size and at < of_b.size {
+    of_a[at].from == of_b[at].from and a.bands_of(of_a[at].key) == b.bands_of(of_b[at].key)
+  } else {
+    at < 0 or (at >= of_a.size and at >= of_b.size)
+  }
+}
+
+proof fn starts_agree(
+  a: Dimension<Text, Bands>,
+  b: Dimension<Text, Bands>,
+  customer: Text,
+  at: Int,
+) {
+  require at >= 0
+  require every date: Date { a.bands_on(customer, date) == b.bands_on(customer, date) }
+  decreases at
+
+  claim have_same_start(a, b, customer, at)
+
+  if at > 0 { starts_agree(a, b, customer, at - 1) }
+  starts_no_later(a, b, customer, at)
+  starts_no_later(b, a, customer, at)
+}
+
+// Where `a` starts a version the bands change, so `b` can't still be in the version before.
+proof fn starts_no_later(
+  a: Dimension<Text, Bands>,
+  b: Dimension<Text, Bands>,
+  customer: Text,
+  at: Int,
+) {
+  spec of_a = a.versions(customer)
+  spec of_b = b.versions(customer)
+
+  require at >= 0 and have_same_start(a, b, customer, at - 1)
+  require every date: Date { a.bands_on(customer, date) == b.bands_on(customer, date) }
+
+  claim if at < of_a.size {
+    at < of_b.size
+      and of_b[at].from <= of_a[at].from
+      and b.bands_on(customer, of_a[at].from) == a.bands_of(of_a[at].key)
+  }
+
+  if at < of_a.size {
+    spec date = of_a[at].from
+    each_version_covers_a_day(a, customer)
+    each_version_changes_a_band(a, customer)
+    one_version_covers_a_day(a, customer, date)
+    one_version_covers_a_day(b, customer, date)
+    prove a.bands_on(customer, date) == a.bands_of(of_a[at].key)
+    prove b.bands_on(customer, date) == a.bands_of(of_a[at].key)
+    prove if at > 0 { not of_b[at - 1].covers(date) }
+  }
+}
+
 // Whatever was saved, a Dimension that's read back keeps the rules above.
 pub fn restore(take saved: Saved<Text, Bands>) -> Dimension<Text, Bands>? {
   spec profiles = (old saved).profiles
