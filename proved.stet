@@ -274,6 +274,7 @@ pub proof fn versions_depend_only_on_the_days(
   claim have_same_start(a, b, customer, at)
   claim a.versions(customer).get(at)?.until == b.versions(customer).get(at)?.until
 
+  // A version ends where the next one starts.
   starts_agree(a, b, customer, at)
   starts_agree(a, b, customer, at + 1)
 }

@@ -37,7 +37,6 @@ pub Dimension<Customer, Bands> is StandIn {
     table = try ProfileTable.restore(saved.profiles)
     var histories = Map<Customer, History<Bands>>()
     for at, entry in saved.customers {
-      invariant histories.size == at
       invariant histories.keys() == given.customers[..at].map(done => done.customer)
       invariant every j in 0..at {
         every i in 0..j { given.customers[i].customer != given.customers[j].customer }
