@@ -96,6 +96,39 @@ pub fn History.advance(edit self, key: Id<Bands>, effective: Date) {
   @last_loaded = effective
 }
 
+// Records that the customer had this profile from one day up to another, or for good if there's no
+// end, whatever was recorded for those days.
+pub fn History.correct(edit self, key: Id<Bands>, from: Date, until: Date?) {
+  proved require until is not some(end) or (from < end and @versions[0].from <= end)
+
+  // The versions on either side of the period are cut short, or joined to it if they have its key.
+  var corrected = Version { key, from, until }, pieces = List<Version<Bands>>()
+  var start = @versions.partition_point(version => version.from < from), stop = @versions.size
+  if start > 0 {
+    start -= 1
+    before = @versions[start]
+    if before.key == key {
+      corrected.from = before.from
+    } else {
+      pieces.push(Version { ..before, until: from })
+    }
+  }
+
+  pieces.push(corrected)
+  if until is some(end) {
+    stop = @versions.partition_point(version => version.from <= end)
+    after = @versions[stop - 1]
+    if after.key == key {
+      pieces[pieces.size - 1].until = after.until
+    } else {
+      pieces.push(Version { ..after, from: end })
+    }
+  }
+
+  @versions.replace_range(start, stop, pieces)
+  @last_loaded = if until is some(end) { max(@last_loaded, end) } else { from }
+}
+
 // Whether these versions and this date could have been saved. Earlier releases of the package kept
 // a version that was replaced on its first day, so some may cover no day.
 pub spec fn is_history<Bands>(versions: [Version<Bands>], last_loaded: Date) -> Bool {

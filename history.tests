@@ -34,3 +34,46 @@ test "a version that's replaced on its first day goes" {
   expect history.versions == [Version { key: high, from: march(1), until: none }]
   expect history.key_on(march(1)) == high
 }
+
+fn low_high_low() -> History<Text> {
+  var history = History.new(low, march(5))
+  history.advance(high, march(10))
+  history.advance(low, march(20))
+  history
+}
+
+test "a correction inside a version cuts it in two" {
+  var history = History.new(low, march(1))
+  history.correct(high, march(10), march(20))
+  expect history.versions == [
+    Version { key: low, from: march(1), until: march(10) },
+    Version { key: high, from: march(10), until: march(20) },
+    Version { key: low, from: march(20), until: none },
+  ]
+
+  expect history.last_loaded == march(20)
+}
+
+test "a correction joins the versions beside it that have its key" {
+  var history = low_high_low()
+  history.correct(low, march(each(5, 9, 10)), march(each(20, 21)))
+  expect history.versions == [Version { key: low, from: march(5), until: none }]
+}
+
+test "a correction may begin before the first version, and end on its first day" {
+  var history = low_high_low()
+  history.correct(high, march(1), march(5))
+  expect history.versions[0] == Version { key: high, from: march(1), until: march(5) }
+  expect history.versions[1..] == low_high_low().versions and history.last_loaded == march(20)
+}
+
+test "a correction with no end drops the later versions, and takes the last loaded date back" {
+  var history = low_high_low()
+  history.correct(high, march(7), none)
+  expect history.versions == [
+    Version { key: low, from: march(5), until: march(7) },
+    Version { key: high, from: march(7), until: none },
+  ]
+
+  expect history.last_loaded == march(7)
+}
