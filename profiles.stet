@@ -3,7 +3,7 @@
 
 pub module
 
-part saving
+part correcting, saving
 
 import idmap
 import time { Date }
