@@ -2,6 +2,8 @@
 
 part of profiles
 
+pub type KeyChange<Customer, Bands> = history.KeyChange<Customer, Bands>
+
 // Why a correction was refused. `row` is a position in its rows, counted from 0. These aren't cases
 // of Refusal, since programs that only load match all of those.
 pub type CorrectionRefusal =
@@ -26,16 +28,25 @@ CorrectionRefusal is Shown {
 // Bands each row's values, and gives its customer that profile on every day from `from` up to, but
 // not including, `until`. With no end, it discards what was loaded for their later days. If a
 // lookup fails or the correction is refused, nothing changes.
+//
+// Returns each stretch of days whose key changed, in the order of the rows and then by date.
 pub fn Dimension.correct<Customer, Bands, Values, E>(
   edit self,
   from: Date,
   until: Date?,
   rows: [Row<Customer, Values>],
   band: readonly fn(Values) -> Bands fails E,
-) fails CorrectionRefusal | E {
+) -> List<KeyChange<Customer, Bands>> fails CorrectionRefusal | E {
   banded = rows.map(row => Row { customer: row.customer, values: band(row.values) })
   @check_correction(from, until, banded)
-  for row in banded { @relink(row.customer, row.values, from, until) }
+
+  // A row that repeats an earlier one finds nothing left to change.
+  var report = List<KeyChange<Customer, Bands>>()
+  for row in banded {
+    report.append(@relink(row.customer, row.values, from, until))
+  }
+
+  report
 }
 
 // Fails if the period has no days, or else at the first row that can't be recorded.
@@ -52,11 +63,20 @@ fn Dimension.check_correction(self, from: Date, until: Date?, rows: [Row<Custome
   }
 }
 
-fn Dimension.relink(edit self, customer: Customer, bands: Bands, from: Date, until: Date?) {
+fn Dimension.relink(
+  edit self,
+  customer: Customer,
+  bands: Bands,
+  from: Date,
+  until: Date?,
+) -> List<KeyChange<Customer, Bands>> {
   key = @table.find_or_add(bands)
   if edit @histories.get(customer) is some(history) {
+    changes = history.changes(customer, key, from, until)
     history.correct(key, from, until)
-  } else {
-    @histories[customer] = History.new(key, from)
+    return changes
   }
+
+  @histories[customer] = History.new(key, from)
+  [KeyChange { customer, from, until: none, old_key: none, new_key: key }]
 }

@@ -11,6 +11,20 @@ pub fn Version.covers(self, date: Date) -> Bool {
   @from <= date and (@until is not some(until) or date < until)
 }
 
+// A stretch of days on which a correction changed a customer's key, from `from` up to, but not
+// including, `until`, which is none if it's open. `old_key` is none if they had no version then.
+pub data KeyChange<Customer, Bands> {
+  customer: Customer,
+  from: Date,
+  until: Date?,
+  old_key: Id<Bands>?,
+  new_key: Id<Bands>,
+}
+
+pub fn KeyChange.covers(self, date: Date) -> Bool {
+  @from <= date and (@until is not some(until) or date < until)
+}
+
 pub type History<Bands> {
   pub readonly versions: List<Version<Bands>>,
 
@@ -127,6 +141,43 @@ pub fn History.correct(edit self, key: Id<Bands>, from: Date, until: Date?) {
 
   @versions.replace_range(start, stop, pieces)
   @last_loaded = if until is some(end) { max(@last_loaded, end) } else { from }
+}
+
+// Returns what `correct` would change, in date order. Neighbouring versions have different keys, so
+// no two of these could be joined.
+pub fn History.changes<Bands, Customer: Copy>(
+  self,
+  customer: Customer,
+  new_key: Id<Bands>,
+  from: Date,
+  until: Date?,
+) -> List<KeyChange<Customer, Bands>> {
+  proved require until is not some(end) or (from < end and @versions[0].from <= end)
+
+  var changes = List<KeyChange<Customer, Bands>>()
+  if from < @versions[0].from {
+    changes.push(KeyChange { customer, from, until: @versions[0].from, old_key: none, new_key })
+  }
+
+  started = @versions.partition_point(version => version.from <= from)
+  for version in @versions[max(started - 1, 0)..] {
+    if until is some(end) and end <= version.from { break }
+    if version.key == new_key { continue }
+    changes.push(KeyChange {
+      customer,
+      from: max(from, version.from),
+      until: earlier_end(until, version.until),
+      old_key: version.key,
+      new_key,
+    })
+  }
+
+  changes
+}
+
+// An end of none never comes.
+fn earlier_end(a: Date?, b: Date?) -> Date? {
+  if a is some(first) and b is some(second) { min(first, second) } else { a else b }
 }
 
 // Whether these versions and this date could have been saved. Earlier releases of the package kept

@@ -31,8 +31,16 @@ fn load(edit dimension: Dimension<Text, Text>, date: Date, rows: [(Str, Str)]) {
   dimension.load(date, rows_of(rows), band)
 }
 
-fn correct(edit dimension: Dimension<Text, Text>, from: Date, until: Date?, rows: [(Str, Str)]) {
-  dimension.correct(from, until, rows_of(rows), band)
+// Returns the customer, first day, end, old key and new key of each entry in the report.
+fn correct(
+  edit dimension: Dimension<Text, Text>,
+  from: Date,
+  until: Date?,
+  rows: [(Str, Str)],
+) -> List<(Text, Date, Date?, u64?, u64)> {
+  dimension.correct(from, until, rows_of(rows), band).map(change => {
+    (change.customer, change.from, change.until, change.old_key?.number(), change.new_key.number())
+  })
 }
 
 fn with_ann(loads: [(Date, Str)]) -> Dimension<Text, Text> {
@@ -54,24 +62,24 @@ fn contents(dimension: Dimension<Text, Text>) -> Text { json.encode(Warehouse { 
 
 test "a correction puts other bands between two loads, and changes nothing the second time" {
   var dimension = with_ann([(jan_1, "silver"), (mar_1, "silver")])
-  correct(edit dimension, feb_1, mar_1, [("Ann", "gold")])
+  expect correct(edit dimension, feb_1, mar_1, [("Ann", "gold")]) == [("Ann", feb_1, mar_1, 0, 1)]
   expect links(dimension, "Ann") == [(0, jan_1, feb_1), (1, feb_1, mar_1), (0, mar_1, none)]
   expect dimension.last_loaded("Ann") == mar_1
 
   before = contents(dimension)
-  correct(edit dimension, feb_1, mar_1, [("Ann", "gold")])
+  expect correct(edit dimension, feb_1, mar_1, [("Ann", "gold")]).is_empty()
   expect contents(dimension) == before
 }
 
 test "late rows are judged by the corrected history, and a correction can be taken back" {
   var dimension = with_ann([(jan_1, "silver"), (mar_1, "silver")])
-  correct(edit dimension, feb_1, mar_1, [("Ann", "gold")])
+  _ = correct(edit dimension, feb_1, mar_1, [("Ann", "gold")])
   before = contents(dimension)
   expect load(edit dimension, feb_1, [("Ann", "silver")]) fails Refusal.late(0, mar_1)
   load(edit dimension, feb_15, [("Ann", "gold")])
   expect contents(dimension) == before
 
-  correct(edit dimension, feb_1, mar_1, [("Ann", "silver")])
+  expect correct(edit dimension, feb_1, mar_1, [("Ann", "silver")]) == [("Ann", feb_1, mar_1, 1, 0)]
   expect links(dimension, "Ann") == [(0, jan_1, none)]
   expect tiers(dimension) == ["silver", "gold"]
 }
@@ -80,7 +88,8 @@ test "a correction across several versions cuts, drops and joins them, and is sa
   var dimension =
     with_ann([(jan_1, "silver"), (feb_1, "gold"), (mar_1, "platinum"), (apr_1, "silver")])
 
-  correct(edit dimension, jan_15, apr_15, [("Ann", "gold")])
+  expect correct(edit dimension, jan_15, apr_15, [("Ann", "gold")])
+    == [("Ann", jan_15, feb_1, 0, 1), ("Ann", mar_1, apr_1, 2, 1), ("Ann", apr_1, apr_15, 0, 1)]
 
   warehouse = Warehouse { dimension }
   from_json = json.decode<Warehouse>(json.encode(warehouse))
@@ -96,7 +105,8 @@ test "a correction with no end undoes a mistyped date" {
   var dimension = with_ann([(jan_1, "silver")])
   load(edit dimension, mistyped, [("Ann", "gold"), ("Bo", "platinum")])
   load(edit dimension, mar_1, [("Cy", "silver")])
-  correct(edit dimension, feb_1, none, [("Ann", "gold"), ("Bo", "platinum")])
+  expect correct(edit dimension, feb_1, none, [("Ann", "gold"), ("Bo", "platinum")])
+    == [("Ann", feb_1, mistyped, 0, 1), ("Bo", feb_1, mistyped, none, 2)]
   expect links(dimension, "Ann") == [(0, jan_1, feb_1), (1, feb_1, none)]
   expect links(dimension, "Bo") == [(2, feb_1, none)]
   expect dimension.last_loaded("Ann") == feb_1 and dimension.last_loaded("Bo") == feb_1
@@ -108,51 +118,46 @@ test "a correction with no end undoes a mistyped date" {
 
 test "a period may begin before the first version, but has to reach it" {
   var dimension = with_ann([(mar_1, "gold")])
-  correct(edit dimension, feb_1, mar_1, [("Ann", "gold")])
+  expect correct(edit dimension, feb_1, mar_1, [("Ann", "gold")])
+    == [("Ann", feb_1, mar_1, none, 0)]
   expect links(dimension, "Ann") == [(0, feb_1, none)]
 
-  expect correct(edit dimension, jan_1, jan_31, [
-    ("Ann", "silver"),
-  ]) fails CorrectionRefusal.nothing_follows(0, jan_31)
-
+  rows = [("Ann", "silver")]
+  expect correct(edit dimension, jan_1, jan_31, rows) fails :nothing_follows(0, jan_31)
   expect dimension.key_of("silver") is none
 
-  correct(edit dimension, jan_1, feb_1, [("Ann", "silver")])
+  expect correct(edit dimension, jan_1, feb_1, rows) == [("Ann", jan_1, feb_1, none, 1)]
   expect links(dimension, "Ann") == [(1, jan_1, feb_1), (0, feb_1, none)]
   expect dimension.last_loaded("Ann") == mar_1
 }
 
 test "a lookup's failure comes before the period's, then the rows', and none changes anything" {
   var dimension = with_ann([(jan_1, "silver")])
-  expect correct(edit dimension, feb_1, feb_1, []) fails CorrectionRefusal.empty_period(
-    feb_1, feb_1,
-  )
+  expect correct(edit dimension, feb_1, feb_1, []) fails :empty_period(feb_1, feb_1)
   expect correct(edit dimension, feb_1, feb_1, [("Ann", "")]) fails NoTier {}
-  expect correct(edit dimension, feb_1, jan_1, [
-    ("Bo", "gold"),
-  ]) fails CorrectionRefusal.empty_period(feb_1, jan_1)
+  expect correct(edit dimension, feb_1, jan_1, [("Bo", "gold")]) fails :empty_period(feb_1, jan_1)
 
-  expect correct(edit dimension, feb_1, mar_1, [
-    ("Ann", "gold"),
-    ("Bo", "gold"),
-  ]) fails CorrectionRefusal.nothing_follows(1, mar_1)
+  with_stranger = [("Ann", "gold"), ("Bo", "gold")]
+  expect correct(edit dimension, feb_1, mar_1, with_stranger) fails :nothing_follows(1, mar_1)
 
-  rows = [("Ann", "gold"), ("Ann", "gold"), ("Ann", "platinum")]
-  expect correct(edit dimension, feb_1, mar_1, rows) fails CorrectionRefusal.conflicting(2)
+  with_conflict = [("Ann", "gold"), ("Ann", "gold"), ("Ann", "platinum")]
+  expect correct(edit dimension, feb_1, mar_1, with_conflict) fails :conflicting(2)
   expect tiers(dimension) == ["silver"] and dimension.customers() == ["Ann"]
   expect links(dimension, "Ann") == [(0, jan_1, none)] and dimension.last_loaded("Ann") == jan_1
 }
 
 test "a correction with no end adds customers and profiles in the order of its rows" {
   var dimension = with_ann([(jan_1, "silver")])
-  correct(edit dimension, feb_1, none, [("Bo", "platinum"), ("Ann", "gold"), ("Bo", "platinum")])
+  rows = [("Bo", "platinum"), ("Ann", "gold"), ("Bo", "platinum")]
+  expect correct(edit dimension, feb_1, none, rows)
+    == [("Bo", feb_1, none, none, 1), ("Ann", feb_1, none, 0, 2)]
   expect tiers(dimension) == ["silver", "platinum", "gold"]
   expect dimension.customers() == ["Ann", "Bo"]
 }
 
 test "an end moves the last loaded date on, even if no day changed" {
   var dimension = with_ann([(jan_1, "silver")])
-  correct(edit dimension, feb_1, mar_1, [("Ann", "silver")])
+  expect correct(edit dimension, feb_1, mar_1, [("Ann", "silver")]).is_empty()
   expect links(dimension, "Ann") == [(0, jan_1, none)] and dimension.last_loaded("Ann") == mar_1
 }
 
