@@ -3,7 +3,7 @@
 
 import bytes { Bytes }
 import json { Json }
-import profiles { Dimension, Refusal, Row }
+import profiles { CorrectionRefusal, Dimension, Refusal, Row }
 import time { Date }
 
 // There are few of each, so that generated loads often share customers, bands and dates.
@@ -31,8 +31,20 @@ data NoBand { values: Values }
 
 type Restart = no | from_json | from_bytes
 data Load { date: Date, rows: List<Row<Customer, Values>>, lookup: Lookup, then: Restart }
-data Fact { customer: Customer, date: Date, bands: Bands }
-type Outcome = loaded | refused(Refusal) | no_band(Values)
+
+// A correction's period starts on its load's date.
+type Step = load(Load) | correct(Load, until: Date?)
+
+// A fact that a correction overruled is kept, since its customer and its profile stay.
+data Fact { customer: Customer, date: Date, bands: Bands, is_overruled: Bool = false }
+data Entry { customer: Customer, from: Date, until: Date?, was: Bands?, now: Bands? }
+
+type Outcome =
+  | loaded
+  | refused(Refusal)
+  | corrected(report: List<Entry>)
+  | not_corrected(CorrectionRefusal)
+  | no_band(Values)
 
 data Warehouse { dimension: Dimension<Customer, Bands> }
 Warehouse is Json, Bytes
@@ -43,7 +55,9 @@ fn Lookup.bands(self, values: Values) -> Bands {
 
 // Returns a customer's facts by date, and within a date in the order they came.
 fn facts_about(facts: [Fact], customer: Customer) -> List<Fact> {
-  facts.filter(fact => fact.customer == customer).sorted_by(fact => fact.date.day_number())
+  facts
+    .filter(fact => fact.customer == customer and not fact.is_overruled)
+    .sorted_by(fact => fact.date.day_number())
 }
 
 fn bands_on(facts: [Fact], customer: Customer, date: Date) -> Bands? {
@@ -51,19 +65,24 @@ fn bands_on(facts: [Fact], customer: Customer, date: Date) -> Bands? {
     .last_where(fact => fact.date.day_number() <= date.day_number())?.bands
 }
 
-fn outcome_of(facts: [Fact], load: Load) -> Outcome {
-  if load.rows.first_where(row => row.values.income == load.lookup.unbanded) is some(row) {
-    return :no_band(row.values)
-  }
+fn Load.first_unbanded(self) -> Values? {
+  @rows.first_where(row => row.values.income == @lookup.unbanded)?.values
+}
+
+fn Load.conflicts_at(self, at: Int) -> Bool {
+  @rows[..at].any(other => {
+    other.customer == @rows[at].customer
+      and @lookup.bands(other.values) != @lookup.bands(@rows[at].values)
+  })
+}
+
+fn model_load(edit facts: List<Fact>, load: Load) -> Outcome {
+  if load.first_unbanded() is some(values) { return :no_band(values) }
 
   for at, row in load.rows {
-    bands = load.lookup.bands(row.values)
-    if load.rows[..at].any(
-      other => other.customer == row.customer and load.lookup.bands(other.values) != bands
-    ) {
-      return :refused(:conflicting(at))
-    }
+    if load.conflicts_at(at) { return :refused(:conflicting(at)) }
 
+    bands = load.lookup.bands(row.values)
     latest = facts_about(facts, row.customer).last() else continue
     if latest.date.day_number() > load.date.day_number()
         and bands_on(facts, row.customer, load.date) != bands {
@@ -71,7 +90,70 @@ fn outcome_of(facts: [Fact], load: Load) -> Outcome {
     }
   }
 
+  for row in load.rows {
+    facts.push(Fact {
+      customer: row.customer,
+      date: load.date,
+      bands: load.lookup.bands(row.values),
+    })
+  }
+
   :loaded
+}
+
+fn model_correct(edit facts: List<Fact>, load: Load, until: Date?) -> Outcome {
+  if load.first_unbanded() is some(values) { return :no_band(values) }
+  if until is some(end) and end.day_number() <= load.date.day_number() {
+    return :not_corrected(:empty_period(load.date, end))
+  }
+
+  for at, row in load.rows {
+    if load.conflicts_at(at) { return :not_corrected(:conflicting(at)) }
+    if until is some(end) and bands_on(facts, row.customer, end) is none {
+      return :not_corrected(:nothing_follows(at, end))
+    }
+  }
+
+  before = copy facts
+  for row in load.rows {
+    for edit fact in facts {
+      if fact.customer == row.customer
+          and load.date <= fact.date
+          and (until is not some(end) or fact.date < end) {
+        fact.is_overruled = true
+      }
+    }
+
+    facts.push(Fact {
+      customer: row.customer,
+      date: load.date,
+      bands: load.lookup.bands(row.values),
+    })
+
+    if until is some(end) and bands_on(before, row.customer, end) is some(bands) {
+      facts.push(Fact { customer: row.customer, date: end, bands })
+    }
+  }
+
+  customers = Set.of(load.rows.map(row => row.customer)).keys()
+  :corrected(customers.flat_map(customer => differences(before, facts, customer)))
+}
+
+// Compares a customer's whole past before and after, without looking at the period. Every date on
+// which they had other bands at any time is still that of a fact.
+fn differences(before: [Fact], after: [Fact], customer: Customer) -> List<Entry> {
+  var runs = after.map(fact => fact.date).sorted().map(from => Entry {
+    customer,
+    from,
+    until: none,
+    was: bands_on(before, customer, from),
+    now: bands_on(after, customer, from),
+  })
+
+  runs.dedup_by(run => (run.was, run.now))
+  List
+    .filled_by(runs.size, at => Entry { ..runs[at], until: runs.get(at + 1)?.from })
+    .filter(run => run.was != run.now)
 }
 
 // Returns the bands, start and end of each run of days that have the same bands. Only the last fact
@@ -122,7 +204,7 @@ fn expect_agreement(dimension: Dimension<Customer, Bands>, facts: [Fact]) {
   }
 }
 
-fn attempt(edit dimension: Dimension<Customer, Bands>, load: Load) -> Outcome {
+fn attempt_load(edit dimension: Dimension<Customer, Bands>, load: Load) -> Outcome {
   dimension.load(load.date, load.rows, values => {
     if values.income == load.lookup.unbanded { fail NoBand { values } }
     load.lookup.bands(values)
@@ -136,6 +218,30 @@ fn attempt(edit dimension: Dimension<Customer, Bands>, load: Load) -> Outcome {
   :loaded
 }
 
+fn attempt_correction(
+  edit dimension: Dimension<Customer, Bands>,
+  load: Load,
+  until: Date?,
+) -> Outcome {
+  report = dimension.correct(load.date, until, load.rows, values => {
+    if values.income == load.lookup.unbanded { fail NoBand { values } }
+    load.lookup.bands(values)
+  }) catch failure {
+    return match failure {
+      CorrectionRefusal(refusal) => :not_corrected(refusal)
+      NoBand(no_band) => :no_band(no_band.values)
+    }
+  }
+
+  :corrected(report.map(change => Entry {
+    customer: change.customer,
+    from: change.from,
+    until: change.until,
+    was: change.old_key.map(key => copy dimension.bands_of(key) else panic("it resolves")),
+    now: copy dimension.bands_of(change.new_key),
+  }))
+}
+
 fn restarted(take warehouse: Warehouse, restart: Restart) -> Warehouse? {
   match restart {
     :no => warehouse
@@ -144,19 +250,24 @@ fn restarted(take warehouse: Warehouse, restart: Restart) -> Warehouse? {
   }
 }
 
-fn run_both(loads: [Load]) {
+fn run_both(loads: [Load]) { run_steps(loads.map(load => Step.load(load))) }
+
+fn run_steps(steps: [Step]) {
   var warehouse = Warehouse { dimension: Dimension.new() }, facts = List<Fact>()
-  for load in loads {
-    expected = outcome_of(facts, load)
-    expect attempt(edit warehouse.dimension, load) == expected
-    if expected is :loaded {
-      for row in load.rows {
-        bands = load.lookup.bands(row.values)
-        facts.push(Fact { customer: row.customer, date: load.date, bands })
+  for step in steps {
+    restart = match step {
+      :load(load) => {
+        expect attempt_load(edit warehouse.dimension, load) == model_load(edit facts, load)
+        load.then
+      }
+      :correct(load, until) => {
+        expect attempt_correction(edit warehouse.dimension, load, until)
+          == model_correct(edit facts, load, until)
+        load.then
       }
     }
 
-    warehouse = restarted(warehouse, load.then) else panic("it reads back")
+    warehouse = restarted(warehouse, restart) else panic("it reads back")
     expect_agreement(warehouse.dimension, facts)
   }
 }
@@ -191,4 +302,40 @@ test "loads that are run twice agree with the model" (
     .map(((day, row, lookup)) => { Load { date: day.date, rows: [row], lookup, then: :no } })
 
   run_both(once + once)
+}
+
+test "loads and corrections on any dates agree with the model" (steps: List<Step>) {
+  run_steps(steps)
+}
+
+type Kind = load | correct(until: Day?)
+
+test "any loads and corrections agree with the model" (
+  steps: List<(Kind, Day, List<Row<Customer, Values>>, Lookup, Restart)>,
+) {
+  run_steps(steps.map(((kind, day, rows, lookup, then)) => {
+    load = Load { date: day.date, rows, lookup, then }
+    match kind {
+      :load => Step.load(load)
+      :correct(until) => Step.correct(load, until?.date)
+    }
+  }))
+}
+
+// Few generated corrections meet a long history, so this gives Ann every history of two tiers on
+// four days, and tries every period on it.
+test "every correction of every short history agrees with the model" {
+  var steps = List<Step>()
+  for day in [Day.old_year, Day.new_year, Day.leap_day, Day.after_leap] {
+    if each(true, false) { steps.push(:load(ann_on(day, each(Tier.all)))) }
+  }
+
+  until = if each(true, false) { some(each(Day.all).date) } else { none }
+  steps.push(:correct(ann_on(each(Day.all), :gold), until))
+  run_steps(steps)
+}
+
+fn ann_on(day: Day, tier: Tier) -> Load {
+  rows = [Row { customer: Customer.ann, values: Values { income: 0, tier } }]
+  Load { date: day.date, rows, lookup: Lookup { width: 2, unbanded: none }, then: :no }
 }
