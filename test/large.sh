@@ -1,8 +1,11 @@
 #!/bin/sh
-# Runs bench/large.stet in a real build. A script that's written in Stet would get a development
+# Runs bench/'s programs in real builds. A script that's written in Stet would get a development
 # build, where each `IdMap.add` takes longer than the last, so a million profiles are too slow.
 set -eu
 
 mkdir -p tmp
 stet build bench/large.stet -o tmp/large
 tmp/large
+
+stet build bench/corrections.stet -o tmp/corrections
+timeout 120 tmp/corrections

@@ -43,12 +43,14 @@ refused() {
 
 # A lookup may consult a table. This also shows that the rest of the program is sound.
 check 'dimension.load(date, rows, value => value + Counter.peek())'
+check '_ = dimension.correct(date, none, rows, value => value + Counter.peek())'
 
 # It can't change anything, least of all the Dimension.
 refused effect-not-allowed 'dimension.load(date, rows, value => value + Counter.bump())'
+refused effect-not-allowed '_ = dimension.correct(date, none, rows, value => value + Counter.bump())'
 refused edit-overlap 'dimension.load(date, rows, value => { dimension.load(date, rows, v => v); value })'
 
-# Only a load can change a history, or what a key means.
+# Only a load or a correction can change a history, or what a key means.
 refused private-field 'dimension.histories.clear()'
 refused immutable 'dimension.versions(1)[0].from = date'
 refused not-a-place 'edit bands = dimension.bands_of(dimension.keys()[0]) else return; bands = 1'
