@@ -37,30 +37,83 @@ pub fn Dimension.correct<Customer, Bands, Values, E>(
   rows: [Row<Customer, Values>],
   band: readonly fn(Values) -> Bands fails E,
 ) -> List<KeyChange<Customer, Bands>> fails CorrectionRefusal | E {
+  claim if fails { identical(self, old self) }
+
   banded = rows.map(row => Row { customer: row.customer, values: band(row.values) })
   @check_correction(from, until, banded)
-
-  // A row that repeats an earlier one finds nothing left to change.
-  var report = List<KeyChange<Customer, Bands>>()
-  for row in banded {
-    report.append(@relink(row.customer, row.values, from, until))
-  }
-
-  report
+  @relink_all(from, until, banded)
 }
 
 // Fails if the period has no days, or else at the first row that can't be recorded.
 fn Dimension.check_correction(self, from: Date, until: Date?, rows: [Row<Customer, Bands>])
     fails CorrectionRefusal {
+  claim succeeds == @accepts_correction(from, until, rows)
+
   if until is some(end) and end <= from { fail :empty_period(from, end) }
 
   var seen = Map<Customer, Bands>()
   for position, row in rows {
+    invariant @accepts_correction(from, until, rows[..position])
+    invariant every earlier in rows[..position] { seen.get(earlier.customer) == earlier.values }
+    invariant every customer, bands in seen {
+      rows[..position].has(Row { customer, values: bands })
+    }
+
     if seen.get_or_insert(row.customer, row.values) != row.values { fail :conflicting(position) }
     if until is some(end) and @key_on(row.customer, end) is none {
       fail :nothing_follows(position, end)
     }
   }
+}
+
+fn Dimension.relink_all(
+  edit self,
+  from: Date,
+  until: Date?,
+  rows: [Row<Customer, Bands>],
+) -> List<KeyChange<Customer, Bands>> {
+  proved require @accepts_correction(from, until, rows)
+
+  claim every row in rows {
+    @has_corrected(old self, row.customer, row.values, from, until)
+  }
+
+  claim every customer: Customer {
+    rows.any(row => row.customer == customer)
+      or @histories.get(customer) == (old @histories).get(customer)
+  }
+
+  spec wanted = rows.map(row => row.values)
+
+  claim @profiles() == with_profiles((old self).profiles(), wanted)
+
+  var report = List<KeyChange<Customer, Bands>>()
+  for position, row in rows {
+    invariant @table.keeps_keys_of(old @table)
+    invariant every done in rows[..position] {
+      @has_corrected(old self, done.customer, done.values, from, until)
+    }
+
+    invariant every customer: Customer {
+      rows[..position].any(done => done.customer == customer)
+        or @histories.get(customer) == (old @histories).get(customer)
+    }
+
+    invariant @profiles() == with_profiles((old self).profiles(), wanted[..position])
+
+    // A row that repeats an earlier one finds nothing left to change.
+    report.append(@relink(row.customer, row.values, from, until))
+    prove @has_corrected(old self, row.customer, row.values, from, until) by {
+      cases rows[..position].any(done => done.customer == row.customer)
+    }
+
+    prove every done in rows[..position] {
+      done.customer == row.customer
+        or @has_corrected(old self, done.customer, done.values, from, until)
+    }
+  }
+
+  report
 }
 
 fn Dimension.relink(
@@ -70,6 +123,15 @@ fn Dimension.relink(
   from: Date,
   until: Date?,
 ) -> List<KeyChange<Customer, Bands>> {
+  proved require until is not some(end) or (from < end and @key_on(customer, end) is not none)
+
+  claim @has_corrected(old self, customer, bands, from, until)
+  claim every other: Customer {
+    other == customer or @histories.get(other) == (old @histories).get(other)
+  }
+
+  claim @profiles() == with_profile((old self).profiles(), bands)
+
   key = @table.find_or_add(bands)
   if edit @histories.get(customer) is some(history) {
     changes = history.changes(customer, key, from, until)
@@ -79,4 +141,47 @@ fn Dimension.relink(
 
   @histories[customer] = History.new(key, from)
   [KeyChange { customer, from, until: none, old_key: none, new_key: key }]
+}
+
+// The claims above are written in terms of these definitions.
+
+// Whether the period has a day, the rows agree with each other, and a version follows any end.
+spec fn Dimension.accepts_correction(
+  self,
+  from: Date,
+  until: Date?,
+  rows: [Row<Customer, Bands>],
+) -> Bool {
+  (until is not some(end) or from < end) and every row in rows {
+    (every other in rows { other.customer != row.customer or other.values == row.values })
+      and (until is not some(end) or @key_on(row.customer, end) is not none)
+  }
+}
+
+// Whether a customer's history is what it was before, but with these bands throughout the period.
+spec fn Dimension.has_corrected(
+  self,
+  before: Dimension<Customer, Bands>,
+  customer: Customer,
+  bands: Bands,
+  from: Date,
+  until: Date?,
+) -> Bool {
+  @key_of(bands) is some(key)
+    and (every date: Date {
+      @key_on(customer, date)
+        == if history.is_within(date, from, until) {
+          some(key)
+        } else {
+          before.key_on(customer, date)
+        }
+    })
+    and @last_loaded(customer) == match until {
+      some(end) => if before.last_loaded(customer) is some(last) and last > end {
+        last
+      } else {
+        end
+      }
+      none => from
+    }
 }

@@ -130,6 +130,78 @@ pub fn load_profiles(
   dimension.load(effective, rows, values => lookup.get(values) else fail NoBand {})
 }
 
+pub fn correct(
+  edit dimension: Dimension<Text, Bands>,
+  from: Date,
+  until: Date?,
+  rows: [Row<Text, Values>],
+  lookup: Map<Values, Bands>,
+) {
+  spec before = old dimension
+
+  // A correction succeeds exactly when its period has a day, and its rows have bands, agree with
+  // each other and have a version to follow any end.
+  claim succeeds
+    == ((until is not some(end) or from < end) and every row in rows {
+      lookup.get(row.values) is some(bands)
+        and (every other in rows {
+          other.customer != row.customer or lookup.get(other.values) == bands
+        })
+        and (until is not some(end) or before.key_on(row.customer, end) is not none)
+    })
+
+  claim if fails { identical(dimension, before) }
+
+  // Each customer in it has the bands of their row throughout the period.
+  claim if succeeds {
+    every row in rows {
+      every date: Date {
+        if from <= date and (until is not some(end) or date < end) {
+          dimension.bands_on(row.customer, date) == lookup.get(row.values)
+        }
+      }
+    }
+  }
+
+  // An end never takes the last loaded date back. With no end, it becomes the first day.
+  claim if succeeds {
+    every row in rows {
+      dimension.last_loaded(row.customer)
+        == if until is some(end) {
+          if before.last_loaded(row.customer) is some(last) and last > end { last } else { end }
+        } else {
+          from
+        }
+    }
+  }
+
+  // Other days, other customers and the meaning of each key are left alone.
+  claim every customer: Text {
+    every date: Date {
+      if date < from or (until is some(end) and end <= date) {
+        dimension.key_on(customer, date) == before.key_on(customer, date)
+      }
+    }
+  }
+
+  claim every customer: Text {
+    rows.any(row => row.customer == customer)
+      or (dimension.versions(customer) == before.versions(customer)
+        and dimension.last_loaded(customer) == before.last_loaded(customer))
+  }
+
+  claim every key: ProfileKey<Bands> {
+    if before.bands_of(key) is some(bands) { dimension.bands_of(key) == bands }
+  }
+
+  // It adds the new bands of its rows, in their order.
+  claim if succeeds {
+    dimension.profiles() == with_profiles(before.profiles(), rows.map(row => lookup[row.values]))
+  }
+
+  _ = dimension.correct(from, until, rows, values => lookup.get(values) else fail NoBand {})
+}
+
 pub proof fn a_new_dimension_is_empty(customer: Text, key: ProfileKey<Bands>) {
   spec dimension = Dimension<Text, Bands>.new()
 
