@@ -1,0 +1,73 @@
+#!/bin/sh
+# Proves and runs a program that loads and corrects under `must not panic`. It matches a load's two
+# refusals with no branch for any other, as programs from before corrections do.
+set -eu
+
+package=$PWD
+scratch=$(mktemp -d)
+trap 'rm -rf "$scratch"' EXIT
+
+stet new "$scratch/user" tool empty
+cd "$scratch/user"
+rm src/*
+
+cat > src/job.stet <<'END'
+must not panic
+
+import time { Date }
+import warehouse/profiles { Dimension, KeyChange, Row }
+
+pub fn load(edit dimension: Dimension<Text, Text>, date: Date, rows: [Row<Text, Text>]) -> Text {
+  dimension.load(date, rows, v => v) catch refusal {
+    return match refusal {
+      :conflicting(_) => "conflicting"
+      :late(_, _) => "late"
+    }
+  }
+
+  "loaded"
+}
+
+pub fn correct(
+  edit dimension: Dimension<Text, Text>,
+  from: Date,
+  until: Date?,
+  rows: [Row<Text, Text>],
+) -> List<KeyChange<Text, Text>>? {
+  dimension.correct(from, until, rows, v => v) catch _ { return none }
+}
+END
+
+cat > src/main.stet <<'END'
+import time { Date }
+import warehouse/profiles { Dimension, Row }
+import ./job
+
+fn first_of(month: Int) -> Date { Date.of(2026, month, 1) else panic("a year has 12 months") }
+
+fn ann(tier: Str) -> List<Row<Text, Text>> { [Row { customer: "Ann", values: tier }] }
+
+fn main() {
+  var dimension = Dimension<Text, Text>.new()
+  for (month, tier) in [(1, "silver"), (3, "silver"), (2, "gold")] {
+    Console.print(job.load(edit dimension, first_of(month), ann(tier)))
+  }
+
+  report = job.correct(edit dimension, first_of(2), first_of(3), ann("gold")) else panic("refused")
+  for change in report {
+    until = change.until else panic("it has an end")
+    old_key = change.old_key else panic("she had a version")
+    keys = "{old_key.number()} to {change.new_key.number()}"
+    Console.print("{change.customer}, {change.from} until {until}, {keys}")
+  }
+}
+END
+
+stet add "$package" warehouse/profiles
+stet prove --thorough
+
+expected='loaded
+loaded
+late
+Ann, 2026-02-01 until 2026-03-01, 0 to 1'
+test "$(stet run src/main.stet)" = "$expected"
