@@ -86,6 +86,7 @@ fn Dimension.relink_all(
   spec wanted = rows.map(row => row.values)
 
   claim @profiles() == with_profiles((old self).profiles(), wanted)
+  claim @is_reported(old self, result)
 
   var report = List<KeyChange<Customer, Bands>>()
   for position, row in rows {
@@ -100,9 +101,18 @@ fn Dimension.relink_all(
     }
 
     invariant @profiles() == with_profiles((old self).profiles(), wanted[..position])
+    invariant @is_reported(old self, report)
+    invariant every change in report {
+      rows[..position].any(done => done.customer == change.customer)
+    }
+
+    spec so_far = self
+    changes = @relink(row.customer, row.values, from, until)
 
     // A row that repeats an earlier one finds nothing left to change.
-    report.append(@relink(row.customer, row.values, from, until))
+    prove changes.is_empty() or not rows[..position].any(done => done.customer == row.customer)
+    proof reports_add_up(old self, so_far, self, report, changes)
+    report.append(changes)
     prove @has_corrected(old self, row.customer, row.values, from, until) by {
       cases rows[..position].any(done => done.customer == row.customer)
     }
@@ -131,6 +141,11 @@ fn Dimension.relink(
   }
 
   claim @profiles() == with_profile((old self).profiles(), bands)
+  claim @is_reported(old self, result) and every change in result { change.customer == customer }
+  claim if result.first() is some(change) {
+    history.is_within(change.from, from, until)
+      and (old self).bands_on(customer, change.from) != bands
+  }
 
   key = @table.find_or_add(bands)
   if edit @histories.get(customer) is some(history) {
@@ -184,4 +199,50 @@ spec fn Dimension.has_corrected(
       }
       none => from
     }
+}
+
+// Whether the report has just the days whose key changed, with their keys before and now, and each
+// customer's entries are in date order, and neither overlap nor could be joined.
+spec fn Dimension.is_reported(
+  self,
+  before: Dimension<Customer, Bands>,
+  report: [KeyChange<Customer, Bands>],
+) -> Bool {
+  opaque
+
+  (every change in report {
+    change.covers(change.from) and change.old_key != change.new_key and every date: Date {
+      if change.covers(date) {
+        before.key_on(change.customer, date) == change.old_key
+          and @key_on(change.customer, date) == change.new_key
+      }
+    }
+  })
+    and (every customer: Customer {
+      every date: Date {
+        @key_on(customer, date) == before.key_on(customer, date)
+          or any change in report { change.customer == customer and change.covers(date) }
+      }
+    })
+    and every later in 0..report.size {
+      every earlier in 0..later {
+        report[earlier].customer != report[later].customer
+          or report[earlier].comes_before(report[later])
+      }
+    }
+}
+
+proof fn reports_add_up<Customer: Key + Copy + Owned, Bands: Key + Copy + Owned>(
+  before: Dimension<Customer, Bands>,
+  between: Dimension<Customer, Bands>,
+  after: Dimension<Customer, Bands>,
+  report: [KeyChange<Customer, Bands>],
+  more: [KeyChange<Customer, Bands>],
+) {
+  require between.is_reported(before, report) and after.is_reported(between, more)
+  require every a in report {
+    every b in more { a.customer != b.customer }
+  }
+
+  claim after.is_reported(before, report + more)
 }

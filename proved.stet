@@ -6,7 +6,7 @@ must not panic
 import idmap { IdMap }
 import time { Date }
 import ./profile_table { next_number }
-import ./profiles { Dimension, ProfileKey, Row, Saved, SavedCustomer, with_profiles }
+import ./profiles { Dimension, KeyChange, ProfileKey, Row, Saved, SavedCustomer, with_profiles }
 
 pub data Values { age: Int, income: Int, tier: Text }
 pub data Bands { age: Int, income: Int, tier: Text }
@@ -200,6 +200,56 @@ pub fn correct(
   }
 
   _ = dimension.correct(from, until, rows, values => lookup.get(values) else fail NoBand {})
+}
+
+// The same correction, and what it reports.
+pub fn correct_and_report(
+  edit dimension: Dimension<Text, Bands>,
+  from: Date,
+  until: Date?,
+  rows: [Row<Text, Values>],
+  lookup: Map<Values, Bands>,
+) -> List<KeyChange<Text, Bands>> {
+  spec before = old dimension
+
+  // Each entry has a day, and on each of its days the key went from its old one to its new one.
+  claim if succeeds {
+    every change in result {
+      change.old_key != change.new_key
+        and (change.until is not some(end) or change.from < end)
+        and every date: Date {
+          if change.from <= date and (change.until is not some(end) or date < end) {
+            before.key_on(change.customer, date) == change.old_key
+              and dimension.key_on(change.customer, date) == change.new_key
+          }
+        }
+    }
+  }
+
+  // A caller who updates dated facts by `covers` misses none that's stale, and touches no other.
+  claim if succeeds {
+    every customer: Text {
+      every date: Date {
+        (dimension.key_on(customer, date) != before.key_on(customer, date))
+          == any change in result { change.customer == customer and change.covers(date) }
+      }
+    }
+  }
+
+  // A customer's entries are in date order and share no day. Two that meet have different old keys.
+  claim if succeeds {
+    every later in 0..result.size {
+      every earlier in 0..later {
+        if result[earlier].customer == result[later].customer {
+          result[earlier].until is some(end)
+            and end <= result[later].from
+            and (end < result[later].from or result[earlier].old_key != result[later].old_key)
+        }
+      }
+    }
+  }
+
+  dimension.correct(from, until, rows, values => lookup.get(values) else fail NoBand {})
 }
 
 pub proof fn a_new_dimension_is_empty(customer: Text, key: ProfileKey<Bands>) {
