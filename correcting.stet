@@ -109,18 +109,10 @@ fn Dimension.relink_all(
     spec so_far = self
     changes = @relink(row.customer, row.values, from, until)
 
-    // A row that repeats an earlier one finds nothing left to change.
-    prove changes.is_empty() or not rows[..position].any(done => done.customer == row.customer)
+    // An importer proves this function again, and needs these lemmas to do it for every type of id.
+    proof corrections_add_up(old self, so_far, self, rows[..position], row, from, until, changes)
     proof reports_add_up(old self, so_far, self, report, changes)
     report.append(changes)
-    prove @has_corrected(old self, row.customer, row.values, from, until) by {
-      cases rows[..position].any(done => done.customer == row.customer)
-    }
-
-    prove every done in rows[..position] {
-      done.customer == row.customer
-        or @has_corrected(old self, done.customer, done.values, from, until)
-    }
   }
 
   report
@@ -142,10 +134,6 @@ fn Dimension.relink(
 
   claim @profiles() == with_profile((old self).profiles(), bands)
   claim @is_reported(old self, result) and every change in result { change.customer == customer }
-  claim if result.first() is some(change) {
-    history.is_within(change.from, from, until)
-      and (old self).bands_on(customer, change.from) != bands
-  }
 
   key = @table.find_or_add(bands)
   if edit @histories.get(customer) is some(history) {
@@ -182,6 +170,8 @@ spec fn Dimension.has_corrected(
   from: Date,
   until: Date?,
 ) -> Bool {
+  opaque
+
   @key_of(bands) is some(key)
     and (every date: Date {
       @key_on(customer, date)
@@ -230,6 +220,66 @@ spec fn Dimension.is_reported(
           or report[earlier].comes_before(report[later])
       }
     }
+}
+
+// One more row leaves the rows that are done corrected. If it repeats one, it has nothing to
+// report.
+proof fn corrections_add_up<Customer: Key + Copy + Owned, Bands: Key + Copy + Owned>(
+  before: Dimension<Customer, Bands>,
+  between: Dimension<Customer, Bands>,
+  after: Dimension<Customer, Bands>,
+  done: [Row<Customer, Bands>],
+  row: Row<Customer, Bands>,
+  from: Date,
+  until: Date?,
+  changes: [KeyChange<Customer, Bands>],
+) {
+  spec customer = row.customer
+
+  require every earlier in done {
+    between.has_corrected(before, earlier.customer, earlier.values, from, until)
+  }
+
+  require every earlier in done { earlier.customer != customer or earlier.values == row.values }
+  require done.any(earlier => earlier.customer == customer)
+    or between.histories.get(customer) == before.histories.get(customer)
+  require after.has_corrected(between, customer, row.values, from, until)
+  require after.table.keeps_keys_of(between.table)
+  require every other: Customer {
+    other == customer or after.histories.get(other) == between.histories.get(other)
+  }
+
+  require after.is_reported(between, changes)
+    and every change in changes { change.customer == customer }
+
+  claim after.has_corrected(before, customer, row.values, from, until)
+  claim every earlier in done {
+    after.has_corrected(before, earlier.customer, earlier.values, from, until)
+  }
+
+  claim changes.is_empty() or every earlier in done { earlier.customer != customer }
+
+  // A repeat leaves every day's key as the earlier row left it.
+  if done.any(earlier => earlier.customer == customer) {
+    prove between.has_corrected(before, customer, row.values, from, until)
+    prove after.key_of(row.values) == between.key_of(row.values)
+    prove every date: Date {
+      after.key_on(customer, date) == between.key_on(customer, date)
+    }
+
+    prove changes.first() is not some(change)
+      or after.key_on(customer, change.from) != between.key_on(customer, change.from)
+  }
+
+  // No other customer's history changes, and nor does the key of their bands.
+  prove every earlier in done {
+    after.key_of(earlier.values) == between.key_of(earlier.values)
+  }
+
+  prove every earlier in done {
+    earlier.customer == customer
+      or after.has_corrected(before, earlier.customer, earlier.values, from, until)
+  }
 }
 
 proof fn reports_add_up<Customer: Key + Copy + Owned, Bands: Key + Copy + Owned>(

@@ -36,6 +36,19 @@ pub fn correct(
 ) -> List<KeyChange<Text, Text>>? {
   dimension.correct(from, until, rows, v => v) catch _ { return none }
 }
+
+// The package is proved again for each pair of types, and these are harder than plain text.
+pub type Tier = basic | silver | gold
+pub data Bands { age: Int, tier: Tier, region: Text }
+
+pub fn correct_records(
+  edit dimension: Dimension<(Int, Text), Bands>,
+  from: Date,
+  until: Date?,
+  rows: [Row<(Int, Text), Bands>],
+) -> List<KeyChange<(Int, Text), Bands>>? {
+  dimension.correct(from, until, rows, v => v) catch _ { return none }
+}
 END
 
 cat > src/main.stet <<'END'
