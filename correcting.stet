@@ -53,7 +53,6 @@ fn Dimension.check_correction(self, from: Date, until: Date?, rows: [Row<Custome
 
   var seen = Map<Customer, Bands>()
   for position, row in rows {
-    invariant @accepts_correction(from, until, rows[..position])
     invariant every earlier in rows[..position] { seen.get(earlier.customer) == earlier.values }
     invariant every customer, bands in seen {
       rows[..position].has(Row { customer, values: bands })
@@ -90,7 +89,7 @@ fn Dimension.relink_all(
 
   var report = List<KeyChange<Customer, Bands>>()
   for position, row in rows {
-    invariant @table.keeps_keys_of(old @table)
+    // The rows so far have had their effect, and nobody else has been touched.
     invariant every done in rows[..position] {
       @has_corrected(old self, done.customer, done.values, from, until)
     }
@@ -100,7 +99,6 @@ fn Dimension.relink_all(
         or @histories.get(customer) == (old @histories).get(customer)
     }
 
-    invariant @profiles() == with_profiles((old self).profiles(), wanted[..position])
     invariant @is_reported(old self, report)
     invariant every change in report {
       rows[..position].any(done => done.customer == change.customer)

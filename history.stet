@@ -259,6 +259,7 @@ pub fn History.changes<Bands, Customer: Copy>(
       }
     }
 
+    // The changes so far are in order, and the next one will come after them all.
     invariant every later in 0..changes.size {
       every earlier in 0..later { changes[earlier].comes_before(changes[later]) }
     }
