@@ -39,38 +39,70 @@ The types of the customer's id, the raw values and the bands are yours. `band` i
 | A Dimension's method | What it does |
 |-|-|
 | `load(effective, rows, band)` | Bands each row, and links its customer to that profile from that date on |
+| `correct(from, until, rows, band)` | Bands each row, gives its customer that profile throughout a period, and reports the days whose key changed |
 | `versions(customer)` | Lists their versions, oldest first. Each has a `key`, and covers the days from `from` up to but not including `until`, which is none for the current one. Its `covers(date)` tests a day |
 | `current_key(customer)` | Returns the key of their current version |
 | `key_on(customer, date)`, `bands_on(customer, date)` | Return what they had on a date |
-| `last_loaded(customer)` | Returns the latest date that they've been loaded with |
+| `last_loaded(customer)` | Returns the latest date that they've been loaded with, unless a correction has moved it |
 | `bands_of(key)`, `key_of(bands)` | Look up a profile, either way |
 | `keys()`, `customers()` | List the profiles and the customers |
 
 A load is all or nothing. It fails with your lookup's own failure, or with a `Refusal` that gives the row's position:
 - `:conflicting(row)`: the load lists a customer twice, in different bands.
-- `:late(row, last_loaded)`: the customer has been loaded with a later date, and this row would change their history. A late row that agrees with it is accepted, and changes nothing.
+- `:late(row, last_loaded)`: the customer's `last_loaded` is a later date, and this row would change their history, which takes a correction. A late row that agrees with it is accepted, and changes nothing.
 
-If two loads on one date give a customer different bands, the later one wins. Its bands take the place of a version that began on that date. If they're the bands of the version before, that one is open again. The replaced version goes, so a customer and a start date identify a version, but its profile keeps its key. **Running a load again can undo a correction of the same date,** since it's then the later one.
+If two loads on one date give a customer different bands, the later one wins. Its bands take the place of a version that began on that date. If they're the bands of the version before, that one is open again. The replaced version goes, so a customer and a start date identify a version, but its profile keeps its key. **Running a load again can undo another load of the same date,** since it's then the later one. The same goes for a correction with no end that began on that date.
 
 A key belongs to the Dimension that gave it out. To keep keys from one run to the next, put the Dimension in a record that you save, such as `data Warehouse is Json { dimension: Dimension<Text, Bands> }`. The package itself reads and writes no files.
 
-To undo a load, such as one with a mistyped date, don't just put an earlier copy back. That copy doesn't know the keys given out since, and would give their numbers to other bands. Take its customers, and keep the latest profiles. `Saved` comes from this package too.
+Earlier releases of this package kept a replaced version on record, covering no day. Their saved data still reads. Those versions are dropped as it's read, and neighbours that are left with the same key are joined.
+
+Saved data still reads after you add a case to a band, or a field with a default to the bands. If you remove a field and two profiles become the same, all of it is refused.
+
+## Correcting the past
+`correct(from, until, rows, band)` takes rows and a lookup as a load does. Its period runs from `from` up to but not including `until`, or forever if that's `none`. Each customer in it gets the bands of their row on every day of the period, whatever was loaded for those days. The period may begin before their first version.
+- With an end, their `last_loaded` becomes the later of that end and the date they had, even if no day changed.
+- With no end, it becomes the first day, even if that's earlier, and a customer who has never been loaded is added. **A correction with no end discards what was loaded for its customers' later days,** so run those loads again.
+
+It returns a `KeyChange` for each stretch of days whose key changed, so that you can update the rows that carry those keys. Each has a `customer`, a `from`, an `until` (none if it's open), an `old_key` (none if they had no version then), a `new_key` and `covers(date)`. A stretch is as long as it can be with one old key. They come in the order that customers first appear in the rows, and then by date.
+
+A correction is all or nothing. It fails with your lookup's own failure, or else with a `CorrectionRefusal`, for the period or for the first row at fault:
+- `:empty_period(from, until)`: the end isn't after the first day.
+- `:conflicting(row)`: an earlier row puts that customer in other bands.
+- `:nothing_follows(row, until)`: that customer has no version on the end's date.
+
+### Putting in a late file
+When February's file comes after March's, correct February for the customers who've been loaded since:
+
+```
+overtaken = february.filter(row => dimension.last_loaded(row.customer) is some(last) and last > feb_1)
+others = february.filter(row => dimension.last_loaded(row.customer) is not some(last) or last <= feb_1)
+report = dimension.correct(feb_1, mar_1, overtaken, band) + dimension.correct(feb_1, none, others, band)
+```
+
+The others weren't in March's file, so their February bands should carry on. With an end, they'd go back to their old bands on 1 March, or be refused if they're new. If several later files are in, a customer's end is the date of the first one that lists them. Or correct the whole file with no end, and run the later loads again.
+
+### Undoing a mistyped date
+If February's file was loaded as 2062, correct with the same rows from the right date, with no end. Then run the loads for later dates again, in order, whether they were refused or not. The report doesn't include what those loads change.
+
+```
+report = dimension.correct(feb_1, none, february, band)
+dimension.load(mar_1, march, band)
+```
+
+A correction never removes a customer. To be rid of a load altogether, along with every load since, don't just put an earlier copy back. That copy doesn't know the keys given out since, and would give their numbers to other bands. Take its customers, and keep the latest profiles. `Saved` comes from this package too.
 
 ```
 mixed = Saved { profiles: latest.stand_in().profiles, customers: earlier.stand_in().customers }
 undone = Dimension<Text, Bands>.from_stand_in(mixed) else panic("profiles are only ever added")
 ```
 
-Earlier releases of this package kept a replaced version on record, covering no day. Their saved data still reads. Those versions are dropped as it's read, and neighbours that are left with the same key are joined.
-
-Saved data still reads after you add a case to a band, or a field with a default to the bands. If you remove a field and two profiles become the same, all of it is refused.
-
 ## What's proved
 Keys and versions:
 - Two versions have the same key exactly when they have the same bands, and the key of every version resolves.
 - A customer's versions never overlap, and every day from their first date on is in one of them. That's the only one whose `covers` is true, and `key_on` gives its key.
 - Each version has other bands than the one before, and covers at least one day, so no two of a customer's versions start on the same date.
-- A customer's versions, with their dates and bands, depend only on the bands that they had on each day, and not on loads that were replaced. Key numbers do depend on those loads.
+- A customer's versions, with their dates and bands, depend only on the bands that they had on each day, and not on loads or corrections that were replaced. Key numbers do depend on those.
 - `keys()` lists every key once, numbered from 0. `customers()` lists everyone who has a version, once.
 
 Loads:
@@ -79,12 +111,18 @@ Loads:
 - After a load, each customer in it has the bands of their row on its date, and `last_loaded` is the later of that date and the one they had. Other customers and earlier dates are as they were.
 - A load fails exactly when a lookup fails, or a row is conflicting or late as described above, and then changes nothing.
 
+Corrections:
+- After a correction, each customer in it has the bands of their row on every day of the period, and `last_loaded` is as described above. Other days and other customers are as they were.
+- No correction changes what a key means. It adds just those profiles of its rows that are new, in the order of the rows.
+- The report covers exactly the days whose key changed, each once, with the right old and new keys. A customer's entries are in date order, none is empty, and two that meet have different old keys.
+- A correction fails exactly when a lookup fails or one of the three refusals applies, and then changes nothing.
+
 Saving:
 - Every Dimension that's saved is accepted again, with the same keys, bands, customers, versions and dates.
 - Saved data is accepted exactly when it keeps the rules. So it's refused if it has a profile or a customer twice, keys that don't count up from 0, a key that doesn't resolve, a customer with no version, a gap, an overlap, a version that changes nothing, a last version that's closed, or a `last_loaded` before the last change. A version that covers no day is allowed, and is checked like any other.
 - What's accepted keeps its keys, its customers, each customer's key on every day, and each `last_loaded`. A customer's versions are read back as they stand, unless one of them covers no day.
 
-None of the package's calls panics by itself, so code under `must not panic` can call `load`.
+None of the package's calls panics by itself, so code under `must not panic` can call `load` and `correct`.
 
 proved.stet states these. The proofs stop here:
 - They're for text ids, a record of three bands, and any lookup that always gives the same values the same answer.
@@ -96,8 +134,8 @@ proved.stet states these. The proofs stop here:
 
 ## What's only tested
 - That JSON and bytes carry a saved Dimension unchanged, and that files that earlier releases saved still read.
-- The way to undo a load, and reading saved data after the type of the bands has changed.
-- Which failure and row a failed load reports, the order of `customers()`, and that each row is banded once.
-- Other types of ids and bands. A plain model is compared with the package on generated loads, with any dates, lookups that change or fail, and restarts between loads.
-- That the compiler refuses a lookup that changes state, and that the example above and a job under `must not panic` each prove and run in a program of their own.
-- Size: a million customers and up to 1.1 million profiles, loaded three times, saved and read back. Everything is held in memory. With tens of thousands of profiles, use `stet build`, since a development build takes longer for each one that it adds.
+- The ways to put in a late file and to undo a load, and reading saved data after the type of the bands has changed.
+- Which failure and row a failed load or correction reports, the order of the customers in `customers()` and in a report, and that a load bands each row once.
+- Other types of ids and bands. A plain model is compared with the package on generated loads and corrections, with any dates, lookups that change or fail, and restarts between them.
+- That the compiler refuses a lookup that changes state, and that the example above and jobs that load and correct under `must not panic` each prove and run in a program of their own.
+- Size: a million customers and up to 1.1 million profiles, loaded three times, saved and read back. A correction of a million rows takes about a second, and so do a million corrections of one row among a million customers. Everything is held in memory. With tens of thousands of profiles, use `stet build`, since a development build takes longer for each one that it adds.

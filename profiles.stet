@@ -23,7 +23,7 @@ pub data Row<Customer, Values> { customer: Customer, values: Values }
 pub type Refusal =
   // An earlier row of this load puts the same customer in other bands.
   | conflicting(row: Int)
-  // The customer has been loaded with a later date, and this row differs from their history.
+  // The customer's last loaded date is later, and this row differs from their history.
   | late(row: Int, last_loaded: Date)
 
 Refusal is Shown {
@@ -148,10 +148,10 @@ pub fn Dimension.keys(self) -> List<ProfileKey<Bands>> { @table.keys() }
 // Returns what a key means, or none if it was never given out.
 pub fn Dimension.bands_of(self, key: ProfileKey<Bands>) -> read Bands? { @table.bands_of(key) }
 
-// Returns the key of a combination of bands, or none if no load has brought it.
+// Returns the key of a combination of bands, or none if no load or correction has brought it.
 pub fn Dimension.key_of(self, bands: Bands) -> ProfileKey<Bands>? { @table.key_of(bands) }
 
-// Returns every customer, in the order they were first loaded.
+// Returns every customer, in the order they were first loaded or corrected.
 pub fn Dimension.customers(self) -> List<Customer> { @histories.keys() }
 
 // Returns a customer's versions, oldest first. One who has never been loaded has none.
@@ -160,7 +160,8 @@ pub fn Dimension.versions(self, customer: Customer) -> [Version<Bands>] {
   history.versions
 }
 
-// Returns the latest effective date that a customer has been loaded with.
+// Returns the latest effective date that a customer has been loaded with, unless a correction has
+// moved it.
 pub fn Dimension.last_loaded(self, customer: Customer) -> Date? {
   @histories.get(customer)?.last_loaded
 }

@@ -161,6 +161,47 @@ test "an end moves the last loaded date on, even if no day changed" {
   expect links(dimension, "Ann") == [(0, jan_1, none)] and dimension.last_loaded("Ann") == mar_1
 }
 
+// Bo and Di miss March, Cy and Di are new in February, and Ed misses February.
+const january: List<(Str, Str)> = [("Ann", "silver"), ("Bo", "silver"), ("Ed", "silver")]
+const february: List<(Str, Str)> = [("Ann", "gold"), ("Bo", "gold"), ("Cy", "gold"), ("Di", "gold")]
+const march: List<(Str, Str)> = [("Ann", "silver"), ("Cy", "platinum"), ("Ed", "gold")]
+
+fn with_files(files: [(Date, List<(Str, Str)>)]) -> Dimension<Text, Text> {
+  var dimension = Dimension<Text, Text>.new()
+  for (date, rows) in files { load(edit dimension, date, rows) }
+  dimension
+}
+
+fn expect_as_if_in_order(dimension: Dimension<Text, Text>) {
+  in_order = with_files([(jan_1, january), (feb_1, february), (mar_1, march)])
+  for customer in in_order.customers() {
+    expect dimension.last_loaded(customer) == in_order.last_loaded(customer)
+    for date in [jan_1, jan_31, feb_1, feb_15, mar_1, mistyped] {
+      expect dimension.bands_on(customer, date) == in_order.bands_on(customer, date)
+    }
+  }
+}
+
+test "README.md's way to put in a late file is as good as loading it on time" {
+  var dimension = with_files([(jan_1, january), (mar_1, march)])
+  rows = rows_of(february)
+  overtaken = rows.filter(row => dimension.last_loaded(row.customer) is some(last) and last > feb_1)
+  others =
+    rows.filter(row => dimension.last_loaded(row.customer) is not some(last) or last <= feb_1)
+  report =
+    dimension.correct(feb_1, mar_1, overtaken, band) + dimension.correct(feb_1, none, others, band)
+  expect report.map(change => change.customer) == ["Ann", "Cy", "Bo", "Di"]
+  expect_as_if_in_order(dimension)
+}
+
+test "so is a correction with no end and then the later loads, for a late file or a mistyped date" {
+  var dimension = with_files([(jan_1, january), (mar_1, march)])
+  if each(true, false) { load(edit dimension, mistyped, february) }
+  _ = correct(edit dimension, feb_1, none, february)
+  load(edit dimension, mar_1, march)
+  expect_as_if_in_order(dimension)
+}
+
 expect "{CorrectionRefusal.empty_period(feb_1, jan_1)}"
   == "the period's end, 2026-01-01, isn't after its first day, 2026-02-01"
 
