@@ -1,11 +1,11 @@
 # Notes
 
 ## Open questions about the spec
-None.
+- What key should cleared bands get if they come back? The ticket doesn't say. They get their old one, so that README.md's way to undo a load still works after a clearing. The cost is that a cleared profile's bands stay in memory and in saved data. Should a clearing free that space too?
 
 ## Rules that must always hold
 1. Two customers with identical bands point to the same profile key.
-2. A key that was given out never goes, and never comes to mean other bands. Every key in a version resolves.
+2. A key that was given out never comes to mean other bands, even after a clearing or a restart. It resolves unless its profile is cleared, and every key in a version resolves.
 3. A customer gets a new version only when one of their bands has changed, and the previous one closes on that date.
 4. A customer's versions never overlap, and leave no gaps.
 5. Every version covers at least one day, so no two of a customer's versions start on the same date.
@@ -13,9 +13,11 @@ None.
 7. After a load, each customer in it has the bands of their row on its date. Other customers and earlier dates are as they were.
 8. A load or a correction that fails changes nothing.
 9. A Dimension that's saved reads back the same. Saved data that breaks one of these rules is refused, except that a version which covers no day is dropped, and the neighbours that this leaves with the same key are joined. Every key, every customer's key on every day, and every `last_loaded` stay as they were saved.
-10. Code under `must not panic` can call `load` and `correct`.
+10. Code under `must not panic` can call `load`, `correct` and `clear_unused_profiles`.
 11. After a correction, each customer in it has their row's bands throughout the period. No day outside it, and no other customer, has changed.
 12. A correction's report covers exactly the days whose key changed, each once, with the right old and new keys.
+13. A clearing takes out exactly the profiles that no version uses, and returns each of them once. Nothing else clears a profile.
+14. After a clearing, every customer has the same bands on every day as before it, and the same `last_loaded`. Loads and corrections accept the same rows as they would have without it.
 
 ## Other rules
 - A load's row is late if its customer's `last_loaded` is a later date, even from a load that added no version, or whose change was taken back. A late row is accepted if it agrees with the history as it's been corrected, and otherwise refuses the load. There's no limit on dates, so README.md's ways to undo a load have to keep working.
@@ -25,8 +27,11 @@ None.
 - A correction's time doesn't grow with the customers that it doesn't list.
 - A customer who's listed twice in a load or a correction counts once if the bands agree. Otherwise it's refused.
 - The later load on a date wins, so running a load again can undo another load of the same date, or a correction with no end that began on it.
-- No profile or customer is ever removed. A profile outlives the last version that used it, and a customer's last version stays open.
+- No customer is ever removed, and a customer's last version stays open. A profile outlives the last version that used it, until a clearing.
+- A clearing returns its profiles in the order that they were listed, and the rest keep their order. A cleared key finds no bands.
+- A cleared profile is listed again, with its old key and in its old place, when a load or a correction brings its bands, or when saved data has a version with its key.
+- `Saved` can't gain a field, since importers build it and take it apart. So a cleared profile is saved in `profiles`, under an id whose number is its key's plus 2^32. Earlier releases refuse such data.
 - Profiles are compared by their bands alone. So a lookup whose thresholds change moves a customer at their next load, and leaves old versions as they were.
-- Key numbers count up from 0, in the order that combinations first come in a load or a correction. One that fails uses none up. Saved data whose keys are out of order, or that shows a profile was removed, is refused.
+- Key numbers count up from 0, in the order that combinations first come in a load or a correction. One that fails uses none up. Saved data whose keys are out of order, or that lacks the bands of a key that was given out, is refused.
 - Saved data is checked before any version is dropped. So a version that covers no day still needs a key that resolves and differs from its neighbours', and a date no later than `last_loaded`.
 - Every row is banded once, before any is checked. So a lookup's failure is reported ahead of any refusal.
