@@ -2,10 +2,12 @@
 
 import idmap { Id, IdMap }
 
-// Profiles are only ever added, so a key that has been given out always resolves.
+// A cleared profile can't be listed or looked up, but it keeps its place in both maps. So its key
+// is never given to other bands, and its own bands get that key again if they come back.
 pub type ProfileTable<Bands: Key + Copy + Owned> {
   pub readonly bands_by_key: IdMap<Bands>,
   keys_by_bands: Map<Bands, Id<Bands>>,
+  cleared: Set<Id<Bands>> = Set(),
 }
   // Each lookup is the reverse of the other, so no two keys share a combination of bands.
   claim every bands, key in @keys_by_bands { @bands_by_key.get(key) == bands }
@@ -22,23 +24,36 @@ pub fn ProfileTable.new() -> ProfileTable<Bands> {
   ProfileTable { bands_by_key: IdMap.new(), keys_by_bands: Map() }
 }
 
+// Returns how many keys have been given out, cleared or not.
 pub fn ProfileTable.size(self) -> Size { @bands_by_key.size() }
 
-// Returns every key, oldest first.
-pub fn ProfileTable.keys(self) -> List<Id<Bands>> { @bands_by_key.ids() }
+// Returns every key that isn't cleared, oldest first.
+pub fn ProfileTable.keys(self) -> List<Id<Bands>> {
+  @bands_by_key.ids().filter(key => not @cleared.has(key))
+}
 
-pub fn ProfileTable.bands_of(self, key: Id<Bands>) -> read Bands? { @bands_by_key.get(key) }
+pub fn ProfileTable.bands_of(self, key: Id<Bands>) -> read Bands? {
+  if @cleared.has(key) { return none }
+  @bands_by_key.get(key)
+}
 
-pub fn ProfileTable.key_of(self, bands: Bands) -> Id<Bands>? { try @keys_by_bands.get(bands) }
+pub fn ProfileTable.key_of(self, bands: Bands) -> Id<Bands>? {
+  key = try @keys_by_bands.get(bands)
+  if @cleared.has(key) { none } else { key }
+}
 
-// Returns the key of these bands, and adds a profile for them if there isn't one.
+// Returns the key of these bands, and adds or lists a profile for them if there isn't one.
 pub fn ProfileTable.find_or_add(edit self, bands: Bands) -> Id<Bands> {
   claim @bands_of(result) == bands
   claim @keeps_keys_of(old self)
   claim if (old self).key_of(bands) is some(key) { result == key and identical(self, old self) }
   claim @bands_by_key.values == with_profile(old @bands_by_key.values, bands)
 
-  if @key_of(bands) is some(key) { return key }
+  if @keys_by_bands.get(bands) is some(key) {
+    @cleared.swap_remove(key)
+    return key
+  }
+
   key = @bands_by_key.add(bands)
 
   // The next key can't reuse a slot, which is an id's low 32 bits, since each one is taken. An
@@ -50,6 +65,8 @@ pub fn ProfileTable.find_or_add(edit self, bands: Bands) -> Id<Bands> {
   key
 }
 
+pub fn ProfileTable.clear(edit self, keys: [Id<Bands>]) { @cleared.extend(keys) }
+
 // Returns the profiles with these bands at the end, unless they're there already.
 pub spec fn with_profile<Bands: Exact + Equal>(profiles: [Bands], bands: Bands) -> [Bands] {
   if profiles.has(bands) { profiles } else { profiles + [bands] }
@@ -59,6 +76,13 @@ pub spec fn with_profile<Bands: Exact + Equal>(profiles: [Bands], bands: Bands) 
 pub spec fn ProfileTable.keeps_keys_of(self, earlier: ProfileTable<Bands>) -> Bool {
   every key: Id<Bands> {
     if earlier.bands_of(key) is some(bands) { @bands_of(key) == bands }
+  }
+}
+
+// Whether every key that the earlier table gave out, cleared or not, is still for the same bands.
+pub spec fn ProfileTable.reserves_keys_of(self, earlier: ProfileTable<Bands>) -> Bool {
+  every key: Id<Bands> {
+    if earlier.bands_by_key.get(key) is some(bands) { @bands_by_key.get(key) == bands }
   }
 }
 

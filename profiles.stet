@@ -3,7 +3,7 @@
 
 pub module
 
-part correcting, saving
+part clearing, correcting, saving
 
 import idmap
 import time { Date }
@@ -46,8 +46,9 @@ pub type Dimension<Customer: Key + Copy + Owned, Bands: Key + Copy + Owned> {
     every version in history.versions { @table.bands_of(version.key) is not none }
   }
 
-  // A key never comes to mean other bands.
-  claim every method { @table.keeps_keys_of(old @table) }
+  // A key never comes to mean other bands, and only a clearing stops it from resolving.
+  claim every method { @table.reserves_keys_of(old @table) }
+  claim every method except [clear_unused_profiles] { @table.keeps_keys_of(old @table) }
 
 pub fn Dimension.new() -> Dimension<Customer, Bands> {
   Dimension { table: ProfileTable.new(), histories: Map() }
@@ -142,13 +143,14 @@ fn Dimension.link(edit self, customer: Customer, bands: Bands, effective: Date) 
   }
 }
 
-// Returns the key of every profile, oldest first.
+// Returns the key of every profile that isn't cleared, oldest first.
 pub fn Dimension.keys(self) -> List<ProfileKey<Bands>> { @table.keys() }
 
-// Returns what a key means, or none if it was never given out.
+// Returns what a key means, or none if it was never given out or its profile is cleared.
 pub fn Dimension.bands_of(self, key: ProfileKey<Bands>) -> read Bands? { @table.bands_of(key) }
 
-// Returns the key of a combination of bands, or none if no load or correction has brought it.
+// Returns the key of a combination of bands, or none if no load or correction has brought it, or
+// its profile is cleared.
 pub fn Dimension.key_of(self, bands: Bands) -> ProfileKey<Bands>? { @table.key_of(bands) }
 
 // Returns every customer, in the order they were first loaded or corrected.
@@ -183,7 +185,7 @@ pub fn Dimension.bands_on(self, customer: Customer, date: Date) -> read Bands? {
 
 // The claims above are written in terms of these definitions.
 
-// The bands of every profile, in the order of their keys.
+// The bands of every profile, cleared or not, in the order of their keys.
 internal spec fn Dimension.profiles(self) -> [Bands] { @table.bands_by_key.values }
 
 // Returns the profiles, followed by each of the wanted ones that's new, in the order it first
