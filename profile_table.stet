@@ -7,7 +7,7 @@ import idmap { Id, IdMap }
 pub type ProfileTable<Bands: Key + Copy + Owned> {
   pub readonly bands_by_key: IdMap<Bands>,
   keys_by_bands: Map<Bands, Id<Bands>>,
-  cleared: Set<Id<Bands>> = Set(),
+  pub readonly cleared: Set<Id<Bands>> = Set(),
 }
   // Each lookup is the reverse of the other, so no two keys share a combination of bands.
   claim every bands, key in @keys_by_bands { @bands_by_key.get(key) == bands }
@@ -121,7 +121,7 @@ pub fn ProfileTable.restore(take bands_by_key: IdMap<Bands>) -> ProfileTable<Ban
   ProfileTable { bands_by_key, keys_by_bands }
 }
 
-fn counts_from_zero<Bands>(profiles: IdMap<Bands>) -> Bool {
+pub fn counts_from_zero<Bands>(profiles: IdMap<Bands>) -> Bool {
   every at in 0..profiles.size() { profiles.id_at(at).number() == u64(at) }
 }
 

@@ -8,6 +8,7 @@ part clearing, correcting, saving
 import idmap
 import time { Date }
 import ./history { History }
+import ./marks
 import ./profile_table { ProfileTable, with_profile }
 
 // The key of a profile. `number()` gives it as a number, for a warehouse column. Use it only with

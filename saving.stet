@@ -2,7 +2,8 @@
 
 part of profiles
 
-// What a Dimension is written as.
+// What a Dimension is written as. `profiles` has the bands of cleared profiles too, though their
+// keys don't find them.
 pub data Saved<Customer, Bands: Copy + Owned> {
   profiles: idmap.IdMap<Bands>,
   customers: List<SavedCustomer<Customer, Bands>>,
@@ -25,7 +26,7 @@ pub Dimension<Customer, Bands> is StandIn {
       SavedCustomer { customer, versions: history.versions, last_loaded: history.last_loaded }
     })
 
-    Saved { profiles: @table.bands_by_key, customers }
+    Saved { profiles: marks.marked(@table.bands_by_key, @table.cleared), customers }
   }
 
   fn from_stand_in(take saved: Saved<Customer, Bands>) -> Dimension<Customer, Bands>? {
@@ -34,7 +35,8 @@ pub Dimension<Customer, Bands> is StandIn {
     claim (result is not none) == given.is_sound()
     claim if result is some(dimension) { dimension.is_read_from(given) }
 
-    table = try ProfileTable.restore(saved.profiles)
+    cleared = marks.cleared_keys(saved.profiles)
+    table = try ProfileTable.restore(try marks.unmarked(saved.profiles))
     var histories = Map<Customer, History<Bands>>()
     for at, entry in saved.customers {
       invariant histories.keys() == given.customers[..at].map(done => done.customer)
@@ -53,7 +55,11 @@ pub Dimension<Customer, Bands> is StandIn {
       if histories.put(entry.customer, history) is not none { return none }
     }
 
-    Dimension { table, histories }
+    // The customers may be from before a clearing, as in README.md's way to undo a load. The
+    // profiles that they use are then listed again.
+    var dimension = Dimension { table, histories }
+    if not cleared.is_empty() { dimension.table.clear(dimension.unused_among(cleared)) }
+    dimension
   }
 }
 
