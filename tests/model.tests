@@ -3,7 +3,7 @@
 
 import bytes { Bytes }
 import json { Json }
-import profiles { CorrectionRefusal, Dimension, Refusal, Row }
+import profiles { CorrectionRefusal, Dimension, ProfileKey, Refusal, Row }
 import time { Date }
 
 // There are few of each, so that generated loads often share customers, bands and dates.
@@ -33,10 +33,18 @@ type Restart = no | from_json | from_bytes
 data Load { date: Date, rows: List<Row<Customer, Values>>, lookup: Lookup, then: Restart }
 
 // A correction's period starts on its load's date.
-type Step = load(Load) | correct(Load, until: Date?)
+type Step = load(Load) | correct(Load, until: Date?) | clear(then: Restart)
 
-// A fact that a correction overruled is kept, since its customer and its profile stay.
-data Fact { customer: Customer, date: Date, bands: Bands, is_overruled: Bool = false }
+// A fact that a correction overruled is kept, since its customer and its profile stay. A profile
+// is listed while any fact with its bands isn't cleared.
+data Fact {
+  customer: Customer,
+  date: Date,
+  bands: Bands,
+  is_overruled: Bool = false,
+  is_cleared: Bool = false,
+}
+
 data Entry { customer: Customer, from: Date, until: Date?, was: Bands?, now: Bands? }
 
 type Outcome =
@@ -139,6 +147,29 @@ fn model_correct(edit facts: List<Fact>, load: Load, until: Date?) -> Outcome {
   :corrected(customers.flat_map(customer => differences(before, facts, customer)))
 }
 
+// There's one key for each combination of bands, numbered in the order they first came.
+fn combinations(facts: [Fact]) -> List<Bands> { Set.of(facts.map(fact => fact.bands)).keys() }
+
+fn listed(facts: [Fact]) -> List<(u64, Bands)> {
+  all = combinations(facts)
+  List
+    .filled_by(all.size, at => (u64(at), all[at]))
+    .filter(((_, bands)) => facts.any(fact => fact.bands == bands and not fact.is_cleared))
+}
+
+// A profile is in use if someone has its bands on some day. They'd then have them on a fact's date.
+fn model_clear(edit facts: List<Fact>) -> List<(u64, Bands)> {
+  unused = listed(facts).filter(((_, bands)) => {
+    not facts.any(fact => bands_on(facts, fact.customer, fact.date) == bands)
+  })
+
+  for edit fact in facts {
+    if unused.any(((_, bands)) => bands == fact.bands) { fact.is_cleared = true }
+  }
+
+  unused
+}
+
 // Compares a customer's whole past before and after, without looking at the period. Every date on
 // which they had other bands at any time is still that of a fact.
 fn differences(before: [Fact], after: [Fact], customer: Customer) -> List<Entry> {
@@ -179,12 +210,15 @@ fn dates_to_try(facts: [Fact], customer: Customer) -> List<Date> {
 }
 
 fn expect_agreement(dimension: Dimension<Customer, Bands>, facts: [Fact]) {
-  // There's one key for each combination of bands, numbered in the order they first came.
-  combinations = Set.of(facts.map(fact => fact.bands)).keys()
-  expect dimension.keys().size == combinations.size
-  for at, key in dimension.keys() {
-    expect key.number() == u64(at)
-    expect dimension.bands_of(key) == combinations[at] and dimension.key_of(combinations[at]) == key
+  profiles = listed(facts)
+  expect dimension.keys().map(key => key.number()) == profiles.map(((number, _)) => number)
+  for at, bands in combinations(facts) {
+    key = ProfileKey<Bands>.from_number(u64(at))
+    if profiles.has((u64(at), bands)) {
+      expect dimension.bands_of(key) == bands and dimension.key_of(bands) == key
+    } else {
+      expect dimension.bands_of(key) is none and dimension.key_of(bands) is none
+    }
   }
 
   expect dimension.customers() == Set.of(facts.map(fact => fact.customer)).keys()
@@ -265,6 +299,12 @@ fn run_steps(steps: [Step]) {
           == model_correct(edit facts, load, until)
         load.then
       }
+      :clear(then) => {
+        cleared = warehouse.dimension.clear_unused_profiles()
+        expect cleared.map(profile => (profile.key.number(), profile.bands))
+          == model_clear(edit facts)
+        then
+      }
     }
 
     warehouse = restarted(warehouse, restart) else panic("it reads back")
@@ -304,21 +344,37 @@ test "loads that are run twice agree with the model" (
   run_both(once + once)
 }
 
-test "loads and corrections on any dates agree with the model" (steps: List<Step>) {
+test "loads, corrections and clearings on any dates agree with the model" (steps: List<Step>) {
   run_steps(steps)
 }
 
 type Kind = load | correct(until: Day?)
 
+fn Kind.step(self, load: Load) -> Step {
+  match self {
+    :load => :load(load)
+    :correct(until) => :correct(load, until?.date)
+  }
+}
+
 test "any loads and corrections agree with the model" (
   steps: List<(Kind, Day, List<Row<Customer, Values>>, Lookup, Restart)>,
 ) {
   run_steps(steps.map(((kind, day, rows, lookup, then)) => {
-    load = Load { date: day.date, rows, lookup, then }
-    match kind {
-      :load => Step.load(load)
-      :correct(until) => Step.correct(load, until?.date)
-    }
+    kind.step(Load { date: day.date, rows, lookup, then })
+  }))
+}
+
+// Steps of many rows are mostly refused, so these are the ones that leave profiles to clear, and
+// bring them back.
+test "one-row loads and corrections with clearings between them agree with the model" (
+  steps: List<(Kind, Day, Row<Customer, Values>, Restart, Restart?)>,
+) {
+  run_steps(steps.flat_map(((kind, day, row, then, clearing)) => {
+    load = Load { date: day.date, rows: [row], lookup: Lookup { width: 2, unbanded: none }, then }
+    var both: List<Step> = [kind.step(load)]
+    if clearing is some(restart) { both.push(:clear(restart)) }
+    both
   }))
 }
 
