@@ -9,3 +9,6 @@ tmp/large
 
 stet build bench/corrections.stet -o tmp/corrections
 timeout 120 tmp/corrections
+
+stet build bench/clearing.stet -o tmp/clearing
+timeout 120 tmp/clearing
