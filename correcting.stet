@@ -85,6 +85,7 @@ fn Dimension.relink_all(
   spec wanted = rows.map(row => row.values)
 
   claim @profiles() == with_profiles((old self).profiles(), wanted)
+  claim @table.lists_only(old @table, wanted)
   claim @is_reported(old self, result)
 
   var report = List<KeyChange<Customer, Bands>>()
@@ -99,6 +100,7 @@ fn Dimension.relink_all(
         or @histories.get(customer) == (old @histories).get(customer)
     }
 
+    invariant @table.lists_only(old @table, wanted)
     invariant @is_reported(old self, report)
     invariant every change in report {
       rows[..position].any(done => done.customer == change.customer)
@@ -131,6 +133,7 @@ fn Dimension.relink(
   }
 
   claim @profiles() == with_profile((old self).profiles(), bands)
+  claim @table.lists_only(old @table, [bands])
   claim @is_reported(old self, result) and every change in result { change.customer == customer }
 
   key = @table.find_or_add(bands)

@@ -15,28 +15,69 @@ pub fn marked<Bands: Copy + Owned>(
   profiles: IdMap<Bands>,
   cleared: Set<Id<Bands>>,
 ) -> IdMap<Bands> {
+  proved require counts_from_zero(profiles) and next_number(profiles) == profiles.size()
+
+  claim result.values == profiles.values and is_numbered(result)
+  claim every key: Id<Bands> {
+    has_mark(result, key) == (profiles.has(key) and cleared.has(key))
+  }
+
   if cleared.is_empty() { return profiles }
 
   var saved = IdMap<Bands>.new()
-  for at, bands in profiles.values { push(edit saved, bands, cleared.has(profiles.id_at(at))) }
+  for at, bands in profiles.values {
+    invariant saved.values == profiles.values[..at] and is_numbered(saved)
+    invariant every done in 0..at {
+      saved.id_at(done).number()
+        == if cleared.has(profiles.id_at(done)) { done + mark } else { done }
+    }
+
+    push(edit saved, bands, cleared.has(profiles.id_at(at)))
+  }
+
   saved
 }
 
 // Returns saved profiles under their own keys, or none if `marked` couldn't have given their ids.
 pub fn unmarked<Bands: Copy + Owned>(take saved: IdMap<Bands>) -> IdMap<Bands>? {
+  claim (result is some(profiles) and next_number(profiles) == profiles.size())
+    == is_numbered(old saved)
+  claim if result is some(profiles) {
+    profiles.values == (old saved).values and counts_from_zero(profiles)
+  }
+
   if counts_from_zero(saved) { return saved }
   if not has_sound_ids(saved) or next_number(saved) != u64(saved.size()) { return none }
 
   var profiles = IdMap<Bands>.new()
-  for bands in saved.values { push(edit profiles, bands, false) }
+  for at, bands in saved.values {
+    invariant profiles.values == saved.values[..at]
+      and is_numbered(profiles)
+      and counts_from_zero(profiles)
+
+    push(edit profiles, bands, false)
+  }
+
   profiles
 }
 
 // Returns the keys of the profiles that were saved as cleared.
 pub fn cleared_keys<Bands>(saved: IdMap<Bands>) -> List<Id<Bands>> {
+  claim every key: Id<Bands> { result.has(key) == has_mark(saved, key) }
+
   List
     .filled_by(saved.size(), at => Id<Bands>.from_number(u64(at)))
-    .filter(key => not saved.has(key))
+    .filter(key => has_mark(saved, key))
+}
+
+// Whether this key's profile is saved under another id.
+pub fn has_mark<Bands>(saved: IdMap<Bands>, key: Id<Bands>) -> Bool {
+  key.number() < u64(saved.size()) and saved.id_at(Int(key.number())) != key
+}
+
+// Whether each id is its position, marked or not, and no profile is missing.
+pub spec fn is_numbered<Bands: Copy + Owned>(saved: IdMap<Bands>) -> Bool {
+  has_sound_ids(saved) and next_number(saved) == saved.size()
 }
 
 fn has_sound_ids<Bands>(saved: IdMap<Bands>) -> Bool {
@@ -46,9 +87,21 @@ fn has_sound_ids<Bands>(saved: IdMap<Bands>) -> Bool {
 }
 
 fn push<Bands: Copy + Owned>(edit saved: IdMap<Bands>, bands: Bands, is_cleared: Bool) {
+  proved require is_numbered(saved)
+
+  spec size = (old saved).size()
+
+  claim saved.values == old saved.values + [bands] and is_numbered(saved)
+  claim every at in 0..size { saved.id_at(at) == (old saved).id_at(at) }
+  claim saved.id_at(size).number() == if is_cleared { size + mark } else { size }
+
   key = saved.add(bands)
   if is_cleared {
     _ = saved.remove(key)
     _ = saved.add(bands)
   }
+
+  // The next id can't reuse a slot, since each one is taken.
+  spec slot = next_number(saved) % mark
+  prove if slot < saved.size() { saved.id_at(slot).number() % mark == slot }
 }

@@ -15,6 +15,8 @@ pub type ProfileTable<Bands: Key + Copy + Owned> {
     if @bands_by_key.get(key) is some(bands) { @keys_by_bands.get(bands) == key }
   }
 
+  claim every key in @cleared { @bands_by_key.has(key) }
+
   // Key numbers count up from 0, and the next key will carry on from them.
   claim counts_from_zero(@bands_by_key) and next_number(@bands_by_key) == @bands_by_key.size()
 
@@ -45,7 +47,8 @@ pub fn ProfileTable.key_of(self, bands: Bands) -> Id<Bands>? {
 // Returns the key of these bands, and adds or lists a profile for them if there isn't one.
 pub fn ProfileTable.find_or_add(edit self, bands: Bands) -> Id<Bands> {
   claim @bands_of(result) == bands
-  claim @keeps_keys_of(old self)
+  claim @keeps_keys_of(old self) and @reserves_keys_of(old self)
+  claim every key: Id<Bands> { key == result or @bands_of(key) == (old self).bands_of(key) }
   claim if (old self).key_of(bands) is some(key) { result == key and identical(self, old self) }
   claim @bands_by_key.values == with_profile(old @bands_by_key.values, bands)
 
@@ -65,7 +68,18 @@ pub fn ProfileTable.find_or_add(edit self, bands: Bands) -> Id<Bands> {
   key
 }
 
-pub fn ProfileTable.clear(edit self, keys: [Id<Bands>]) { @cleared.extend(keys) }
+pub fn ProfileTable.clear(edit self, keys: [Id<Bands>]) {
+  proved require every key in keys { @bands_by_key.has(key) }
+
+  claim identical(@bands_by_key, old @bands_by_key)
+  claim every key: Id<Bands> {
+    @cleared.has(key) == ((old @cleared).has(key) or keys.has(key))
+  }
+
+  claim if keys.is_empty() { identical(self, old self) }
+
+  @cleared.extend(keys)
+}
 
 // Returns the profiles with these bands at the end, unless they're there already.
 pub spec fn with_profile<Bands: Exact + Equal>(profiles: [Bands], bands: Bands) -> [Bands] {
@@ -79,6 +93,13 @@ pub spec fn ProfileTable.keeps_keys_of(self, earlier: ProfileTable<Bands>) -> Bo
   }
 }
 
+// Whether each profile that's listed was listed in the earlier table, or is one of the wanted ones.
+pub spec fn ProfileTable.lists_only(self, earlier: ProfileTable<Bands>, wanted: [Bands]) -> Bool {
+  every key: Id<Bands> {
+    if @bands_of(key) is some(bands) { earlier.bands_of(key) == bands or wanted.has(bands) }
+  }
+}
+
 // Whether every key that the earlier table gave out, cleared or not, is still for the same bands.
 pub spec fn ProfileTable.reserves_keys_of(self, earlier: ProfileTable<Bands>) -> Bool {
   every key: Id<Bands> {
@@ -86,19 +107,57 @@ pub spec fn ProfileTable.reserves_keys_of(self, earlier: ProfileTable<Bands>) ->
   }
 }
 
+pub proof fn a_key_is_its_position<Bands: Key + Copy + Owned>(table: ProfileTable<Bands>) {
+  claim every key: Id<Bands> { table.bands_by_key.has(key) == (key.number() < table.size()) }
+
+  claim every key: Id<Bands> {
+    if key.number() < table.size() {
+      table.bands_by_key.get(key) == table.bands_by_key.values[Int(key.number())]
+    }
+  }
+
+  prove every key: Id<Bands> {
+    if key.number() < table.size() { table.bands_by_key.id_at(Int(key.number())) == key }
+  }
+}
+
+pub proof fn bands_are_distinct<Bands: Key + Copy + Owned>(table: ProfileTable<Bands>) {
+  claim are_distinct(table.bands_by_key.values)
+}
+
+pub proof fn same_keys_are_listed<Bands: Key + Copy + Owned>(
+  a: ProfileTable<Bands>,
+  b: ProfileTable<Bands>,
+) {
+  require a.size() == b.size() and every key: Id<Bands> { a.cleared.has(key) == b.cleared.has(key) }
+
+  claim a.keys() == b.keys()
+
+  prove a.bands_by_key.ids() == b.bands_by_key.ids()
+
+  filter_same(a.bands_by_key.ids(), key => not a.cleared.has(key), key => not b.cleared.has(key))
+}
+
 // Whether a table could hold these profiles.
 pub spec fn is_table<Bands: Key + Copy + Owned>(profiles: IdMap<Bands>) -> Bool {
   counts_from_zero(profiles)
     and next_number(profiles) == profiles.size()
-    and every j in 0..profiles.size() {
-      every i in 0..j { profiles.values[i] != profiles.values[j] }
-    }
+    and are_distinct(profiles.values)
+}
+
+pub spec fn are_distinct<Bands: Exact + Equal>(profiles: [Bands]) -> Bool {
+  every j in 0..profiles.size {
+    every i in 0..j { profiles[i] != profiles[j] }
+  }
 }
 
 // Rebuilds a table from its profiles, or returns none if two of them have the same bands, or if
 // their keys aren't the ones that a table gives out.
 pub fn ProfileTable.restore(take bands_by_key: IdMap<Bands>) -> ProfileTable<Bands>? {
-  claim if result is some(table) { identical(table.bands_by_key, old bands_by_key) }
+  claim if result is some(table) {
+    identical(table.bands_by_key, old bands_by_key) and table.cleared.is_empty()
+  }
+
   claim (result is not none) == is_table(old bands_by_key)
 
   if not counts_from_zero(bands_by_key) or next_number(bands_by_key) != u64(bands_by_key.size()) {

@@ -103,9 +103,10 @@ fn Dimension.link_all(edit self, effective: Date, rows: [Row<Customer, Bands>]) 
   spec wanted = rows.map(row => row.values)
 
   claim @profiles() == with_profiles((old self).profiles(), wanted)
+  claim @table.lists_only(old @table, wanted)
 
   for position, row in rows {
-    invariant @table.keeps_keys_of(old @table)
+    invariant @table.keeps_keys_of(old @table) and @table.reserves_keys_of(old @table)
     invariant every done in rows[..position] {
       @has_recorded(old self, done.customer, done.values, effective)
     }
@@ -116,6 +117,7 @@ fn Dimension.link_all(edit self, effective: Date, rows: [Row<Customer, Bands>]) 
     }
 
     invariant @profiles() == with_profiles((old self).profiles(), wanted[..position])
+    invariant @table.lists_only(old @table, wanted)
 
     // The history already agrees with a late row, or it would have been refused.
     if not @is_late(row.customer, effective) { @link(row.customer, row.values, effective) }
@@ -135,6 +137,7 @@ fn Dimension.link(edit self, customer: Customer, bands: Bands, effective: Date) 
   }
 
   claim @profiles() == with_profile((old self).profiles(), bands)
+  claim @table.lists_only(old @table, [bands])
 
   key = @table.find_or_add(bands)
   if edit @histories.get(customer) is some(history) {

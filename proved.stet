@@ -6,7 +6,10 @@ must not panic
 import idmap { IdMap }
 import time { Date }
 import ./profile_table { next_number }
-import ./profiles { Dimension, KeyChange, ProfileKey, Row, Saved, SavedCustomer, with_profiles }
+import ./profiles {
+  Dimension, KeyChange, Profile, ProfileKey, Row, Saved, SavedCustomer, keys_that_resolve,
+  reading_undoes_saving, with_profiles,
+}
 
 pub data Values { age: Int, income: Int, tier: Text }
 pub data Bands { age: Int, income: Int, tier: Text }
@@ -105,6 +108,13 @@ pub fn load(
     if before.bands_of(key) is some(bands) { dimension.bands_of(key) == bands }
   }
 
+  // A load that isn't late finds its customers in their current bands.
+  prove every row in rows {
+    before.last_loaded(row.customer) is not some(last)
+      or effective < last
+      or before.key_on(row.customer, effective) == before.current_key(row.customer)
+  }
+
   dimension.load(effective, rows, values => lookup.get(values) else fail NoBand {})
 }
 
@@ -125,6 +135,13 @@ pub fn load_profiles(
   // It adds no profile but those of its rows.
   claim every bands in dimension.profiles() {
     before.profiles().has(bands) or rows.any(row => lookup.get(row.values) == bands)
+  }
+
+  // Nor does it list a cleared one again, unless a row has its bands.
+  claim every key: ProfileKey<Bands> {
+    if dimension.bands_of(key) is some(bands) {
+      before.bands_of(key) == bands or rows.any(row => lookup.get(row.values) == bands)
+    }
   }
 
   dimension.load(effective, rows, values => lookup.get(values) else fail NoBand {})
@@ -202,6 +219,26 @@ pub fn correct(
   _ = dimension.correct(from, until, rows, values => lookup.get(values) else fail NoBand {})
 }
 
+// The same correction, and what it does to cleared profiles.
+pub fn correct_profiles(
+  edit dimension: Dimension<Text, Bands>,
+  from: Date,
+  until: Date?,
+  rows: [Row<Text, Values>],
+  lookup: Map<Values, Bands>,
+) {
+  spec before = old dimension
+
+  // It lists no cleared profile again, unless a row has its bands.
+  claim every key: ProfileKey<Bands> {
+    if dimension.bands_of(key) is some(bands) {
+      before.bands_of(key) == bands or rows.any(row => lookup.get(row.values) == bands)
+    }
+  }
+
+  _ = dimension.correct(from, until, rows, values => lookup.get(values) else fail NoBand {})
+}
+
 // The same correction, and what it reports.
 pub fn correct_and_report(
   edit dimension: Dimension<Text, Bands>,
@@ -252,10 +289,65 @@ pub fn correct_and_report(
   dimension.correct(from, until, rows, values => lookup.get(values) else fail NoBand {})
 }
 
+pub fn clear(edit dimension: Dimension<Text, Bands>) -> List<Profile<Bands>> {
+  spec before = old dimension
+
+  // It returns exactly the listed profiles that no version has, with their bands.
+  claim every key: ProfileKey<Bands> {
+    result.any(profile => profile.key == key)
+      == (before.bands_of(key) is not none and not has_a_version(before, key))
+  }
+
+  claim every profile in result { before.bands_of(profile.key) == profile.bands }
+
+  // Each comes once, and in the order that they were listed, which is that of their numbers.
+  claim every later in 0..result.size {
+    every earlier in 0..later { result[earlier].key.number() < result[later].key.number() }
+  }
+
+  // Those can't be looked up any more, and the others are left alone.
+  claim every profile in result {
+    dimension.bands_of(profile.key) is none and dimension.key_of(profile.bands) is none
+  }
+
+  claim every key: ProfileKey<Bands> {
+    result.any(profile => profile.key == key) or dimension.bands_of(key) == before.bands_of(key)
+  }
+
+  claim if result.is_empty() { identical(dimension, before) }
+
+  // No customer loses anything. These are also all that a load or a correction is judged by.
+  claim dimension.customers() == before.customers()
+  claim every customer: Text {
+    dimension.versions(customer) == before.versions(customer)
+      and dimension.last_loaded(customer) == before.last_loaded(customer)
+      and every date: Date {
+        dimension.key_on(customer, date) == before.key_on(customer, date)
+          and dimension.bands_on(customer, date) == before.bands_on(customer, date)
+      }
+  }
+
+  // No key's number is freed, so a row that still carries one can never join to other bands.
+  claim dimension.profiles() == before.profiles()
+
+  dimension.clear_unused_profiles()
+}
+
+spec fn has_a_version(dimension: Dimension<Text, Bands>, key: ProfileKey<Bands>) -> Bool {
+  any customer in dimension.customers() {
+    any version in dimension.versions(customer) { version.key == key }
+  }
+}
+
+proof fn used_keys_have_a_version(dimension: Dimension<Text, Bands>) {
+  claim every key: ProfileKey<Bands> { dimension.is_used(key) == has_a_version(dimension, key) }
+}
+
 pub proof fn a_new_dimension_is_empty(customer: Text, key: ProfileKey<Bands>) {
   spec dimension = Dimension<Text, Bands>.new()
 
   claim dimension.versions(customer).is_empty() and dimension.bands_of(key) is none
+  claim dimension.profiles().is_empty()
 }
 
 pub proof fn identical_bands_share_a_key(dimension: Dimension<Text, Bands>, a: Text, b: Text) {
@@ -280,12 +372,18 @@ pub proof fn a_key_and_its_bands_find_each_other(
   claim (dimension.key_of(bands) == key) == (dimension.bands_of(key) == bands)
 }
 
+// A key's number is its place among all the profiles that there have been, cleared or not.
 pub proof fn keys_count_up_from_zero(dimension: Dimension<Text, Bands>, key: ProfileKey<Bands>) {
   spec keys = dimension.keys()
 
-  claim every at in 0..keys.size { keys[at].number() == at }
-  claim keys.size == dimension.profiles().size
-  claim every at in 0..keys.size { dimension.bands_of(keys[at]) == dimension.profiles()[at] }
+  claim if dimension.bands_of(key) is some(bands) {
+    key.number() < dimension.profiles().size and dimension.profiles()[Int(key.number())] == bands
+  }
+
+  claim every later in 0..keys.size {
+    every earlier in 0..later { keys[earlier].number() < keys[later].number() }
+  }
+
   claim keys.has(key) == (dimension.bands_of(key) is not none)
 }
 
@@ -475,11 +573,6 @@ pub fn restore(take saved: Saved<Text, Bands>) -> Dimension<Text, Bands>? {
   claim (result is not none)
     == (has_sound_profiles(profiles) and has_sound_customers(entries, profiles))
 
-  // Each key means what it did.
-  claim if result is some(dimension) {
-    every key: ProfileKey<Bands> { dimension.bands_of(key) == profiles.get(key) }
-  }
-
   // No customer is dropped or added, and each has their own history. It's as it was saved, unless
   // it had a version that covers no day.
   claim if result is some(dimension) {
@@ -512,10 +605,31 @@ pub fn restore(take saved: Saved<Text, Bands>) -> Dimension<Text, Bands>? {
   Dimension<Text, Bands>.from_stand_in(saved)
 }
 
-// No two profiles have the same bands, their keys count up from 0, and none has been removed.
+// The same reading, and what it does with the profiles.
+pub fn restore_profiles(take saved: Saved<Text, Bands>) -> Dimension<Text, Bands>? {
+  spec profiles = (old saved).profiles
+
+  // Each key means what it did. A cleared one stays cleared, unless a version has it.
+  claim if result is some(dimension) { dimension.profiles() == profiles.values }
+  claim if result is some(dimension) {
+    every key: ProfileKey<Bands> {
+      (dimension.bands_of(key) is not none)
+        == (key.number() < profiles.size()
+          and (profiles.id_at(Int(key.number())) == key or has_a_version(dimension, key)))
+    }
+  }
+
+  read_back = try Dimension<Text, Bands>.from_stand_in(saved)
+  proof keys_that_resolve(read_back, old saved)
+  proof used_keys_have_a_version(read_back)
+  read_back
+}
+
+// No two profiles have the same bands, their keys count up from 0, and none is missing. The id of
+// a cleared one is its key plus 2^32.
 spec fn has_sound_profiles(profiles: IdMap<Bands>) -> Bool {
   next_number(profiles) == profiles.size() and every at, bands in profiles.values {
-    profiles.id_at(at).number() == at
+    (profiles.id_at(at).number() == at or profiles.id_at(at).number() == at + (1 << 32))
       and every earlier in 0..at { profiles.values[earlier] != bands }
   }
 }
@@ -525,7 +639,7 @@ spec fn has_sound_customers(entries: [SavedCustomer<Text, Bands>], profiles: IdM
     (every earlier in 0..at { entries[earlier].customer != entry.customer })
       and not entry.versions.is_empty()
       and every i, version in entry.versions {
-        profiles.has(version.key)
+        version.key.number() < profiles.size()
           and if entry.versions.get(i + 1) is some(next) {
             version.until == next.from and version.from <= next.from and version.key != next.key
           } else {
@@ -539,6 +653,7 @@ spec fn has_sound_customers(entries: [SavedCustomer<Text, Bands>], profiles: IdM
 pub fn save_and_restore(dimension: Dimension<Text, Bands>) -> Dimension<Text, Bands>? {
   claim result is some(restored)
     and restored.keys() == dimension.keys()
+    and restored.profiles() == dimension.profiles()
     and restored.customers() == dimension.customers()
 
   claim if result is some(restored) {
@@ -552,5 +667,9 @@ pub fn save_and_restore(dimension: Dimension<Text, Bands>) -> Dimension<Text, Ba
     }
   }
 
-  Dimension<Text, Bands>.from_stand_in(dimension.stand_in())
+  saved = dimension.stand_in()
+  spec written = saved
+  read_back = try Dimension<Text, Bands>.from_stand_in(saved)
+  proof reading_undoes_saving(dimension, written, read_back)
+  read_back
 }

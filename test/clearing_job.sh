@@ -1,0 +1,55 @@
+#!/bin/sh
+# Proves and runs a program that loads, clears and restores under `must not panic`.
+set -eu
+
+package=$PWD
+scratch=$(mktemp -d)
+trap 'rm -rf "$scratch"' EXIT
+
+stet new "$scratch/user" tool empty
+cd "$scratch/user"
+rm src/*
+
+cat > src/job.stet <<'END'
+must not panic
+
+import time { Date }
+import warehouse/profiles { Dimension, Profile, Row }
+
+pub fn run(edit dimension: Dimension<Text, Text>) -> List<Profile<Text>>? {
+  jan_1 = Date { year: 2026, month: 1, day: 1 }
+  feb_1 = Date { year: 2026, month: 2, day: 1 }
+  for (date, tier) in [(jan_1, "silver"), (feb_1, "gold"), (feb_1, "silver")] {
+    rows = [Row<Text, Text> { customer: "Ann", values: tier }]
+    dimension.load(date, rows, v => v) catch _ { return none }
+  }
+
+  dimension.clear_unused_profiles()
+}
+
+// The package is proved again for each pair of types, and these are harder than plain text.
+pub type Tier = basic | silver | gold
+pub data Bands { age: Int, tier: Tier, region: Text }
+
+pub fn clear_and_restore(
+  edit dimension: Dimension<(Int, Text), Bands>,
+) -> Dimension<(Int, Text), Bands>? {
+  _ = dimension.clear_unused_profiles()
+  Dimension<(Int, Text), Bands>.from_stand_in(dimension.stand_in())
+}
+END
+
+cat > src/main.stet <<'END'
+import warehouse/profiles { Dimension }
+import ./job
+
+fn main() {
+  var dimension = Dimension<Text, Text>.new()
+  cleared = job.run(edit dimension) else panic("refused")
+  for profile in cleared { Console.print("{profile.key.number()}, {profile.bands}") }
+}
+END
+
+stet add "$package" warehouse/profiles
+stet prove --thorough
+test "$(stet run src/main.stet)" = "1, gold"
