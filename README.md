@@ -40,24 +40,25 @@ The types of the customer's id, the raw values and the bands are yours. `band` i
 |-|-|
 | `load(effective, rows, band)` | Bands each row, and links its customer to that profile from that date on |
 | `correct(from, until, rows, band)` | Bands each row, gives its customer that profile throughout a period, and reports the days whose key changed |
+| `clear_unused_profiles()` | Clears out the profiles that no version uses, and returns them |
 | `versions(customer)` | Lists their versions, oldest first. Each has a `key`, and covers the days from `from` up to but not including `until`, which is none for the current one. Its `covers(date)` tests a day |
 | `current_key(customer)` | Returns the key of their current version |
 | `key_on(customer, date)`, `bands_on(customer, date)` | Return what they had on a date |
 | `last_loaded(customer)` | Returns the latest date that they've been loaded with, unless a correction has moved it |
-| `bands_of(key)`, `key_of(bands)` | Look up a profile, either way |
-| `keys()`, `customers()` | List the profiles and the customers |
+| `bands_of(key)`, `key_of(bands)` | Look up a profile, either way. A cleared one gives none |
+| `keys()`, `customers()` | List the profiles that aren't cleared, and the customers |
 
 A load is all or nothing. It fails with your lookup's own failure, or with a `Refusal` that gives the row's position:
 - `:conflicting(row)`: the load lists a customer twice, in different bands.
 - `:late(row, last_loaded)`: the customer's `last_loaded` is a later date, and this row would change their history, which takes a correction. A late row that agrees with it is accepted, and changes nothing.
 
-If two loads on one date give a customer different bands, the later one wins. Its bands take the place of a version that began on that date. If they're the bands of the version before, that one is open again. The replaced version goes, so a customer and a start date identify a version, but its profile keeps its key. **Running a load again can undo another load of the same date,** since it's then the later one. The same goes for a correction with no end that began on that date.
+If two loads on one date give a customer different bands, the later one wins. Its bands take the place of a version that began on that date. If they're the bands of the version before, that one is open again. The replaced version goes, so a customer and a start date identify a version, but its profile stays until you clear it. **Running a load again can undo another load of the same date,** since it's then the later one. The same goes for a correction with no end that began on that date.
 
 A key belongs to the Dimension that gave it out. To keep keys from one run to the next, put the Dimension in a record that you save, such as `data Warehouse is Json { dimension: Dimension<Text, Bands> }`. The package itself reads and writes no files.
 
 Earlier releases of this package kept a replaced version on record, covering no day. Their saved data still reads. Those versions are dropped as it's read, and neighbours that are left with the same key are joined.
 
-Saved data still reads after you add a case to a band, or a field with a default to the bands. If you remove a field and two profiles become the same, all of it is refused.
+Saved data still reads after you add a case to a band, or a field with a default to the bands. If you remove a field and two profiles become the same, even cleared ones, all of it is refused.
 
 ## Correcting the past
 `correct(from, until, rows, band)` takes rows and a lookup as a load does. Its period runs from `from` up to but not including `until`, or forever if that's `none`. Each customer in it gets the bands of their row on every day of the period, whatever was loaded for those days. The period may begin before their first version.
@@ -94,8 +95,28 @@ A correction never removes a customer. To be rid of a load altogether, along wit
 
 ```
 mixed = Saved { profiles: latest.stand_in().profiles, customers: earlier.stand_in().customers }
-undone = Dimension<Text, Bands>.from_stand_in(mixed) else panic("profiles are only ever added")
+undone = Dimension<Text, Bands>.from_stand_in(mixed) else panic("every key is remembered")
 ```
+
+This works after a clearing too. The cleared profiles that the earlier customers use are listed again, and the others stay cleared.
+
+## Clearing out unused profiles
+A load or a correction can leave a profile that no version uses, as when a file gave incomes in cents and you've corrected it. Such a profile stays until you call `clear_unused_profiles()`, which can't fail. A version that has ended counts as much as a current one.
+
+It returns a `Profile` for each one that it cleared, with its `key` and its `bands`, in the order that they were listed:
+
+```
+_ = dimension.correct(feb_1, none, february_in_dollars, band)
+for profile in dimension.clear_unused_profiles() {
+  Console.print("delete from profiles where key = {profile.key.number()};")
+}
+```
+
+If rows of your own carry keys, update them from the correction's report first, since a clearing only looks at versions.
+
+The other profiles keep their keys and their order, so the numbers that are listed may have gaps. A cleared key is never given to other bands. **If a later load or correction brings a cleared profile's bands, it's listed again with its old key,** in its old place. So to find the profiles that your export lacks, go through all of `keys()`, and not just those above its highest key.
+
+For that, a Dimension remembers the bands of cleared profiles, so a clearing doesn't make it or its saved data smaller. Export from `keys()`, and not from `Saved`. Earlier releases of this package can't read data that has a cleared profile.
 
 ## What's proved
 Keys and versions:
@@ -103,26 +124,32 @@ Keys and versions:
 - A customer's versions never overlap, and every day from their first date on is in one of them. That's the only one whose `covers` is true, and `key_on` gives its key.
 - Each version has other bands than the one before, and covers at least one day, so no two of a customer's versions start on the same date.
 - A customer's versions, with their dates and bands, depend only on the bands that they had on each day, and not on loads or corrections that were replaced. Key numbers do depend on those.
-- `keys()` lists every key once, numbered from 0. `customers()` lists everyone who has a version, once.
+- Keys are numbered from 0 as they're given out. `keys()` lists each one that resolves, once, in that order. `customers()` lists everyone who has a version, once.
 
 Loads:
-- No load changes what a key means. It adds just those profiles of its rows that are new, in the order of the rows.
+- No load clears a profile or changes what a key means. It adds just those profiles of its rows that are new, in the order of the rows, and lists again just the cleared ones that its rows have, with their old keys.
 - Values that land in a customer's current bands add no version. A change adds one, and closes the previous one on the same date. If the current version began on that date, the change replaces it, or opens the one before again, as described above.
 - After a load, each customer in it has the bands of their row on its date, and `last_loaded` is the later of that date and the one they had. Other customers and earlier dates are as they were.
 - A load fails exactly when a lookup fails, or a row is conflicting or late as described above, and then changes nothing.
 
 Corrections:
 - After a correction, each customer in it has the bands of their row on every day of the period, and `last_loaded` is as described above. Other days and other customers are as they were.
-- No correction changes what a key means. It adds just those profiles of its rows that are new, in the order of the rows.
+- No correction clears a profile or changes what a key means. It adds profiles, and lists cleared ones again, as a load does.
 - The report covers exactly the days whose key changed, each once, with the right old and new keys. A customer's entries are in date order, none is empty, and two that meet have different old keys.
 - A correction fails exactly when a lookup fails or one of the three refusals applies, and then changes nothing.
 
-Saving:
-- Every Dimension that's saved is accepted again, with the same keys, bands, customers, versions and dates.
-- Saved data is accepted exactly when it keeps the rules. So it's refused if it has a profile or a customer twice, keys that don't count up from 0, a key that doesn't resolve, a customer with no version, a gap, an overlap, a version that changes nothing, a last version that's closed, or a `last_loaded` before the last change. A version that covers no day is allowed, and is checked like any other.
-- What's accepted keeps its keys, its customers, each customer's key on every day, and each `last_loaded`. A customer's versions are read back as they stand, unless one of them covers no day.
+Clearings:
+- A clearing returns exactly the listed profiles that no version uses, each once, with their bands, in the order that they were listed. If there are none, it changes nothing.
+- Those are no longer listed, and can't be looked up either way. The rest keep their keys and their order.
+- Every customer keeps their versions, their bands on every day and their `last_loaded`. So a load or a correction accepts the same rows as before it.
+- A cleared key is never given to other bands, even after a restart.
 
-None of the package's calls panics by itself, so code under `must not panic` can call `load` and `correct`.
+Saving:
+- Every Dimension that's saved is accepted again, with the same keys, bands, cleared profiles, customers, versions and dates.
+- Saved data is accepted exactly when it keeps the rules. So it's refused if it has a profile or a customer twice, keys that don't count up from 0, a version whose key was never given out, a customer with no version, a gap, an overlap, a version that changes nothing, a last version that's closed, or a `last_loaded` before the last change. A version that covers no day is allowed, and is checked like any other.
+- What's accepted keeps its keys, its customers, each customer's key on every day, and each `last_loaded`. A cleared profile stays cleared unless a version uses it. A customer's versions are read back as they stand, unless one of them covers no day.
+
+None of the package's calls panics by itself, so code under `must not panic` can call `load`, `correct` and `clear_unused_profiles`.
 
 proved.stet states these. The proofs stop here:
 - They're for text ids, a record of three bands, and any lookup that always gives the same values the same answer.
@@ -136,6 +163,6 @@ proved.stet states these. The proofs stop here:
 - That JSON and bytes carry a saved Dimension unchanged, and that files that earlier releases saved still read.
 - The ways to put in a late file and to undo a load, and reading saved data after the type of the bands has changed.
 - Which failure and row a failed load or correction reports, the order of the customers in `customers()` and in a report, and that a load bands each row once.
-- Other types of ids and bands. A plain model is compared with the package on generated loads and corrections, with any dates, lookups that change or fail, and restarts between them.
-- That the compiler refuses a lookup that changes state, and that the example above and jobs that load and correct under `must not panic` each prove and run in a program of their own.
-- Size: a million customers and up to 1.1 million profiles, loaded three times, saved and read back. A correction of a million rows takes about a second, and so do a million corrections of one row among a million customers. Everything is held in memory. With tens of thousands of profiles, use `stet build`, since a development build takes longer for each one that it adds.
+- Other types of ids and bands. A plain model is compared with the package on generated loads, corrections and clearings, with any dates, lookups that change or fail, and restarts between them.
+- That the compiler refuses a lookup that changes state, and that the first example and jobs that load, correct and clear under `must not panic` each prove and run in a program of their own.
+- Size: a million customers and up to 1.1 million profiles, loaded three times, saved and read back. A correction of a million rows takes about a second, and so do a million corrections of one row among a million customers. Clearing a million profiles among a million customers takes less. Everything is held in memory. With tens of thousands of profiles, use `stet build`, since a development build takes longer for each one that it adds. Once a profile is cleared, that goes for saving and reading too.

@@ -150,7 +150,7 @@ test "earlier customers with the latest profiles undo a load, and every key keep
   earlier = json.decode<Warehouse>(saved).dimension
   latest = with_mistyped_load().dimension
   mixed = Saved { profiles: latest.stand_in().profiles, customers: earlier.stand_in().customers }
-  undone = Dimension<Int, Bands>.from_stand_in(mixed) else panic("profiles are only ever added")
+  undone = Dimension<Int, Bands>.from_stand_in(mixed) else panic("every key is remembered")
   expect undone.versions(7) == earlier.versions(7) and undone.last_loaded(7) == march(9)
 
   var warehouse = json.decode<Warehouse>(json.encode(Warehouse { dimension: undone }))
