@@ -102,6 +102,8 @@ fn Dimension.relink_all(
 
     invariant @table.lists_only(old @table, wanted)
     invariant @is_reported(old self, report)
+
+    // So a new customer's entries can't overlap any that are there.
     invariant every change in report {
       rows[..position].any(done => done.customer == change.customer)
     }

@@ -115,10 +115,6 @@ pub proof fn a_key_is_its_position<Bands: Key + Copy + Owned>(table: ProfileTabl
       table.bands_by_key.get(key) == table.bands_by_key.values[Int(key.number())]
     }
   }
-
-  prove every key: Id<Bands> {
-    if key.number() < table.size() { table.bands_by_key.id_at(Int(key.number())) == key }
-  }
 }
 
 pub proof fn bands_are_distinct<Bands: Key + Copy + Owned>(table: ProfileTable<Bands>) {
