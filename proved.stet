@@ -613,6 +613,14 @@ pub fn restore_profiles(take saved: Saved<Text, Bands>) -> Dimension<Text, Bands
   claim if result is some(dimension) { dimension.profiles() == profiles.values }
   claim if result is some(dimension) {
     every key: ProfileKey<Bands> {
+      if key.number() < (1 << 32) and profiles.has(key) {
+        dimension.bands_of(key) == profiles.get(key)
+      }
+    }
+  }
+
+  claim if result is some(dimension) {
+    every key: ProfileKey<Bands> {
       (dimension.bands_of(key) is not none)
         == (key.number() < profiles.size()
           and (profiles.id_at(Int(key.number())) == key or has_a_version(dimension, key)))
