@@ -120,22 +120,23 @@ For that, a Dimension remembers the bands of cleared profiles, so a clearing doe
 
 ## What's proved
 Keys and versions:
-- Two versions have the same key exactly when they have the same bands, and the key of every version resolves.
+- Two versions have the same key exactly when they have the same bands, and `bands_of` finds the bands of every version's key.
 - A customer's versions never overlap, and every day from their first date on is in one of them. That's the only one whose `covers` is true, and `key_on` gives its key.
 - Each version has other bands than the one before, and covers at least one day, so no two of a customer's versions start on the same date.
-- A customer's versions, with their dates and bands, depend only on the bands that they had on each day, and not on loads or corrections that were replaced. Key numbers do depend on those.
-- Keys are numbered from 0 as they're given out. `keys()` lists each one that resolves, once, in that order. `customers()` lists everyone who has a version, once.
+- A customer's versions, with their dates and bands, depend only on the bands that they had on each day. A load or a correction that was replaced leaves no version behind, though it may have used up a key number.
+- Keys are numbered from 0 as they're given out. `keys()` lists each one that isn't cleared, once, in that order. `customers()` lists everyone who has a version, once.
 
 Loads:
-- No load clears a profile or changes what a key means. It adds just those profiles of its rows that are new, in the order of the rows, and lists again just the cleared ones that its rows have, with their old keys.
+- No load clears a profile or changes what a key means.
+- A load adds a profile for each new combination of bands in its rows, in their order, and no other. A cleared profile comes back, with its old key, exactly when a row has its bands.
 - Values that land in a customer's current bands add no version. A change adds one, and closes the previous one on the same date. If the current version began on that date, the change replaces it, or opens the one before again, as described above.
 - After a load, each customer in it has the bands of their row on its date, and `last_loaded` is the later of that date and the one they had. Other customers and earlier dates are as they were.
 - A load fails exactly when a lookup fails, or a row is conflicting or late as described above, and then changes nothing.
 
 Corrections:
 - After a correction, each customer in it has the bands of their row on every day of the period, and `last_loaded` is as described above. Other days and other customers are as they were.
-- No correction clears a profile or changes what a key means. It adds profiles, and lists cleared ones again, as a load does.
-- The report covers exactly the days whose key changed, each once, with the right old and new keys. A customer's entries are in date order, none is empty, and two that meet have different old keys.
+- No correction clears a profile or changes what a key means. It adds profiles, and brings cleared ones back, as a load does.
+- The report covers exactly the days whose key changed, each once, with the right old and new keys. A customer's entries are in date order, none is empty, and where one ends on the date that the next begins, their old keys differ.
 - A correction fails exactly when a lookup fails or one of the three refusals applies, and then changes nothing.
 
 Clearings:
@@ -146,15 +147,21 @@ Clearings:
 
 Saving:
 - Every Dimension that's saved is accepted again, with the same keys, bands, cleared profiles, customers, versions and dates.
-- Saved data is accepted exactly when it keeps the rules. So it's refused if it has a profile or a customer twice, keys that don't count up from 0, a version whose key was never given out, a customer with no version, a gap, an overlap, a version that changes nothing, a last version that's closed, or a `last_loaded` before the last change. A version that covers no day is allowed, and is checked like any other.
-- What's accepted keeps its keys, its customers, each customer's key on every day, and each `last_loaded`. A cleared profile stays cleared unless a version uses it. A customer's versions are read back as they stand, unless one of them covers no day.
+- Saved data is refused for these faults, and no others:
+  - Two profiles have the same bands, or the keys don't count up from 0 to the last one that it records as given out. Cleared profiles count too.
+  - A customer is there twice, has no version, or has a `last_loaded` before their last change.
+  - A customer's versions leave a gap, overlap or are out of order, or the last one is closed.
+  - A version has the same key as the one before, or a key that was never given out.
+- What's accepted keeps its keys, its customers, each customer's key on every day, and each `last_loaded`. A cleared profile stays cleared unless a version uses it. A customer's versions are read back as they stand, unless one of them covers no day, as in data from earlier releases.
 
 None of the package's calls panics by itself, so code under `must not panic` can call `load`, `correct` and `clear_unused_profiles`.
 
 proved.stet states these. The proofs stop here:
 - They're for text ids, a record of three bands, and any lookup that always gives the same values the same answer.
+- All or nothing holds for one call. If you make two, as for a late file, and the second fails, the first one's changes stay.
 - They cover the calls that return. They don't rule out a panic in your lookup, or running out of memory.
 - Those on saving reach as far as the `Saved` record that's handed to a format, and not to its JSON or bytes.
+- A key keeps its meaning across a restart only if you read your latest save, with the same type of bands. An earlier save gives out the later keys' numbers again, and a renamed field with a default may be read from JSON as that default.
 
 ## What's checked at run time
 - Saved data is checked against the rules above as it's read. There's no checksum, so an edit or a damaged byte that keeps those rules, such as one that changes a profile's bands, can't be noticed.
