@@ -1,0 +1,99 @@
+// A warehouse that keeps its files, for tests of late and misdated ones. The bands are a tier alone.
+
+import json { Json }
+import profiles { Dimension, KeyChange, Row }
+import time { Date }
+
+pub const jan_1 = Date { year: 2026, month: 1, day: 1 }
+pub const jan_10 = Date { ..jan_1, day: 10 }
+pub const feb_1 = Date { ..jan_1, month: 2 }
+pub const feb_10 = Date { ..feb_1, day: 10 }
+pub const mar_1 = Date { ..jan_1, month: 3 }
+pub const apr_1 = Date { ..jan_1, month: 4 }
+pub const may_1 = Date { ..jan_1, month: 5 }
+
+pub data File<Customer, Values> { effective: Date, rows: List<Row<Customer, Values>> }
+
+pub data Archive {
+  dimension: Dimension<Text, Text> = Dimension.new(),
+  files: List<File<Text, Text>> = [],
+}
+
+pub data NoTier {}
+data Warehouse is Json { dimension: Dimension<Text, Text> }
+
+// The customer, first day, end, old key and new key of an entry in a report.
+pub type Entry = (Text, Date, Date?, u64?, u64)
+
+pub fn band(tier: Text) -> Text {
+  if tier.is_empty() { fail NoTier {} }
+  tier
+}
+
+pub fn rows_of(pairs: [(Str, Str)]) -> List<Row<Text, Text>> {
+  pairs.map(((customer, tier)) => Row<Text, Text> { customer, values: tier })
+}
+
+pub fn entries(report: [KeyChange<Text, Text>]) -> List<Entry> {
+  report.map(change => {
+    (change.customer, change.from, change.until, change.old_key?.number(), change.new_key.number())
+  })
+}
+
+// Ann and Bo are silver from 1 January.
+pub fn with_january() -> Archive {
+  var archive = Archive {}
+  archive.load(jan_1, [("Ann", "silver"), ("Bo", "silver")])
+  archive
+}
+
+pub fn Archive.load(edit self, effective: Date, rows: [(Str, Str)]) {
+  @dimension.load(effective, rows_of(rows), band) catch _ { panic("it's on time") }
+  @files.push(File { effective, rows: rows_of(rows) })
+}
+
+pub fn Archive.correct(edit self, from: Date, until: Date?, rows: [(Str, Str)]) {
+  _ = @dimension.correct(from, until, rows_of(rows), band)
+}
+
+pub fn Archive.load_late(edit self, effective: Date, rows: [(Str, Str)]) -> List<Entry> {
+  report = put_in_late(edit @dimension, effective, rows_of(rows), @files, band)
+  @files.push(File { effective, rows: rows_of(rows) })
+  entries(report)
+}
+
+// Returns each of a customer's tiers with its first day. It lasts until the next, or is open.
+pub fn Archive.tiers(self, customer: Str) -> List<(Text, Date)> {
+  @dimension.versions(customer).map(version => {
+    (copy @dimension.bands_of(version.key) else panic("it resolves"), version.from)
+  })
+}
+
+// A Dimension has no `==`, so this gives all that one holds.
+pub fn Archive.contents(self) -> Text { json.encode(Warehouse { dimension: @dimension }) }
+
+// README.md's way to put in a late file.
+pub fn put_in_late<Customer: Key + Copy + Owned, Bands: Key + Copy + Owned, Values: Copy + Owned, E>(
+  edit dimension: Dimension<Customer, Bands>,
+  effective: Date,
+  rows: [Row<Customer, Values>],
+  files: [File<Customer, Values>],
+  lookup: readonly fn(Values) -> Bands fails E,
+) -> List<KeyChange<Customer, Bands>> {
+  later = files.filter(file => file.effective > effective).sorted_by(file => file.effective)
+  var overtaken = Map<Date, List<Row<Customer, Values>>>(), others = List<Row<Customer, Values>>()
+  for row in rows {
+    listing = later.first_where(file => file.rows.any(other => other.customer == row.customer))
+    if dimension.last_loaded(row.customer) is some(last)
+        and last > effective
+        and (listing?.effective else later.first()?.effective) is some(end) {
+      overtaken.get_or_insert(end, []).push(row)
+    } else {
+      others.push(row)
+    }
+  }
+
+  var report = List<KeyChange<Customer, Bands>>()
+  for end, group in overtaken { report.append(dimension.correct(effective, end, group, lookup)) }
+  report + dimension.correct(effective, none, others, lookup)
+}
