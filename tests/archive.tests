@@ -1,4 +1,5 @@
-// A warehouse that keeps its files, for tests of late and misdated ones. The bands are a tier alone.
+// A warehouse that keeps its files, for tests of late and misdated ones. The bands are a tier
+// alone.
 
 import json { Json }
 import profiles { Dimension, KeyChange, Row }
@@ -40,6 +41,22 @@ pub fn entries(report: [KeyChange<Text, Text>]) -> List<Entry> {
   })
 }
 
+// There are few of each, so that generated files often share customers, tiers and dates.
+pub type Name = ann | bo | cy
+pub type Tier = silver | gold | platinum
+pub type Month = Int where 1 <= it <= 5
+pub data Drawn { month: Month, tiers: Map<Name, Tier> }
+
+pub fn Drawn.file(self) -> File<Text, Text> {
+  File {
+    effective: Date { ..jan_1, month: @month },
+    rows: @tiers.map((customer, tier) => Row<Text, Text> {
+      customer: customer.name,
+      values: tier.name,
+    }),
+  }
+}
+
 // Ann and Bo are silver from 1 January.
 pub fn with_january() -> Archive {
   var archive = Archive {}
@@ -47,8 +64,14 @@ pub fn with_january() -> Archive {
   archive
 }
 
+// Returns whether the rows were accepted.
+pub fn Archive.try_load(edit self, effective: Date, rows: [Row<Text, Text>]) -> Bool {
+  @dimension.load(effective, rows, band) catch _ { return false }
+  true
+}
+
 pub fn Archive.load(edit self, effective: Date, rows: [(Str, Str)]) {
-  @dimension.load(effective, rows_of(rows), band) catch _ { panic("it's on time") }
+  expect @try_load(effective, rows_of(rows))
   @files.push(File { effective, rows: rows_of(rows) })
 }
 
@@ -67,6 +90,20 @@ pub fn Archive.tiers(self, customer: Str) -> List<(Text, Date)> {
   @dimension.versions(customer).map(version => {
     (copy @dimension.bands_of(version.key) else panic("it resolves"), version.from)
   })
+}
+
+// Compares every customer with what plain loads of the files give, in the order of their dates.
+pub fn Archive.expect_as_if_on_time(self) {
+  var timely = Archive {}
+  for file in @files.sorted_by(file => file.effective) {
+    timely.dimension.load(file.effective, file.rows, band)
+  }
+
+  expect @dimension.customers().sorted() == timely.dimension.customers().sorted()
+  for customer in @dimension.customers() {
+    expect @tiers(customer) == timely.tiers(customer)
+    expect @dimension.last_loaded(customer) == timely.dimension.last_loaded(customer)
+  }
 }
 
 // A Dimension has no `==`, so this gives all that one holds.
@@ -94,6 +131,9 @@ pub fn put_in_late<Customer: Key + Copy + Owned, Bands: Key + Copy + Owned, Valu
   }
 
   var report = List<KeyChange<Customer, Bands>>()
-  for end, group in overtaken { report.append(dimension.correct(effective, end, group, lookup)) }
+  for end, group in overtaken {
+    report.append(dimension.correct(effective, end, group, lookup))
+  }
+
   report + dimension.correct(effective, none, others, lookup)
 }

@@ -1,6 +1,9 @@
 // Putting in a file after later ones.
 
-import ./archive { NoTier, apr_1, band, feb_1, feb_10, jan_1, jan_10, mar_1, with_january }
+import ./archive {
+  Archive, Drawn, NoTier, put_in_late, apr_1, band, feb_1, feb_10, jan_1, jan_10, mar_1,
+  with_january,
+}
 
 test "a late row holds for good if no later file lists its customer, whatever was corrected" {
   var archive = with_january()
@@ -59,4 +62,18 @@ test "a late file leaves later months right, even one that had two loads" {
   expect archive.tiers("Bo") == [("silver", jan_1), ("bronze", mar_1)]
   expect archive.dimension.last_loaded("Ann") == apr_1
   expect archive.dimension.last_loaded("Bo") == apr_1
+}
+
+// A file that's marked is put in as late, even if a load would have taken it.
+test "files that come in any order end up as if they'd come on time" (drawn: List<(Drawn, Bool)>) {
+  var archive = Archive {}
+  for (next, is_marked) in drawn {
+    file = next.file()
+    if is_marked or not archive.try_load(file.effective, file.rows) {
+      _ = put_in_late(edit archive.dimension, file.effective, file.rows, archive.files, band)
+    }
+
+    archive.files.push(file)
+    archive.expect_as_if_on_time()
+  }
 }

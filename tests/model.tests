@@ -3,8 +3,9 @@
 
 import bytes { Bytes }
 import json { Json }
-import profiles { CorrectionRefusal, Dimension, ProfileKey, Refusal, Row }
+import profiles { CorrectionRefusal, Dimension, KeyChange, ProfileKey, Refusal, Row }
 import time { Date }
+import ./archive { File, put_in_late }
 
 // There are few of each, so that generated loads often share customers, bands and dates.
 type Customer = ann | bo | cy
@@ -33,7 +34,7 @@ type Restart = no | from_json | from_bytes
 data Load { date: Date, rows: List<Row<Customer, Values>>, lookup: Lookup, then: Restart }
 
 // A correction's period starts on its load's date.
-type Step = load(Load) | correct(Load, until: Date?) | clear(then: Restart)
+type Step = load(Load) | correct(Load, until: Date?) | load_late(Load) | clear(then: Restart)
 
 // A fact that a correction overruled is kept, since its customer and its profile stay. A profile
 // is listed while any fact with its bands isn't cleared.
@@ -59,6 +60,11 @@ Warehouse is Json, Bytes
 
 fn Lookup.bands(self, values: Values) -> Bands {
   Bands { income: values.income / @width, tier: values.tier.name }
+}
+
+fn Lookup.band(self, values: Values) -> Bands {
+  if values.income == @unbanded { fail NoBand { values } }
+  @bands(values)
 }
 
 // Returns a customer's facts by date, and within a date in the order they came.
@@ -115,15 +121,31 @@ fn model_correct(edit facts: List<Fact>, load: Load, until: Date?) -> Outcome {
     return :not_corrected(:empty_period(load.date, end))
   }
 
+  overrule(edit facts, load, _ => until)
+}
+
+// A late file's row holds until the first later load that lists its customer, or for good.
+fn model_load_late(edit facts: List<Fact>, load: Load, files: [File<Customer, Values>]) -> Outcome {
+  if load.first_unbanded() is some(values) { return :no_band(values) }
+
+  overrule(edit facts, load, customer => {
+    files
+      .filter(file => file.effective > load.date and file.rows.any(row => row.customer == customer))
+      .min_by(file => file.effective.day_number())?.effective
+  })
+}
+
+fn overrule(edit facts: List<Fact>, load: Load, end_of: fn(Customer) -> Date?) -> Outcome {
   for at, row in load.rows {
     if load.conflicts_at(at) { return :not_corrected(:conflicting(at)) }
-    if until is some(end) and bands_on(facts, row.customer, end) is none {
+    if end_of(row.customer) is some(end) and bands_on(facts, row.customer, end) is none {
       return :not_corrected(:nothing_follows(at, end))
     }
   }
 
   before = copy facts
   for row in load.rows {
+    until = end_of(row.customer)
     for edit fact in facts {
       if fact.customer == row.customer
           and load.date <= fact.date
@@ -239,10 +261,7 @@ fn expect_agreement(dimension: Dimension<Customer, Bands>, facts: [Fact]) {
 }
 
 fn attempt_load(edit dimension: Dimension<Customer, Bands>, load: Load) -> Outcome {
-  dimension.load(load.date, load.rows, values => {
-    if values.income == load.lookup.unbanded { fail NoBand { values } }
-    load.lookup.bands(values)
-  }) catch failure {
+  dimension.load(load.date, load.rows, values => load.lookup.band(values)) catch failure {
     return match failure {
       Refusal(refusal) => :refused(refusal)
       NoBand(no_band) => :no_band(no_band.values)
@@ -254,13 +273,11 @@ fn attempt_load(edit dimension: Dimension<Customer, Bands>, load: Load) -> Outco
 
 fn attempt_correction(
   edit dimension: Dimension<Customer, Bands>,
-  load: Load,
-  until: Date?,
+  correct: fn(
+    edit Dimension<Customer, Bands>,
+  ) -> List<KeyChange<Customer, Bands>> fails CorrectionRefusal | NoBand,
 ) -> Outcome {
-  report = dimension.correct(load.date, until, load.rows, values => {
-    if values.income == load.lookup.unbanded { fail NoBand { values } }
-    load.lookup.bands(values)
-  }) catch failure {
+  report = correct(edit dimension) catch failure {
     return match failure {
       CorrectionRefusal(refusal) => :not_corrected(refusal)
       NoBand(no_band) => :no_band(no_band.values)
@@ -288,15 +305,36 @@ fn run_both(loads: [Load]) { run_steps(loads.map(load => Step.load(load))) }
 
 fn run_steps(steps: [Step]) {
   var warehouse = Warehouse { dimension: Dimension.new() }, facts = List<Fact>()
+  var files = List<File<Customer, Values>>()
   for step in steps {
     restart = match step {
       :load(load) => {
-        expect attempt_load(edit warehouse.dimension, load) == model_load(edit facts, load)
+        outcome = attempt_load(edit warehouse.dimension, load)
+        expect outcome == model_load(edit facts, load)
+        if outcome is :loaded { files.push(File { effective: load.date, rows: load.rows }) }
         load.then
       }
       :correct(load, until) => {
-        expect attempt_correction(edit warehouse.dimension, load, until)
-          == model_correct(edit facts, load, until)
+        outcome = attempt_correction(edit warehouse.dimension, (edit dimension) => {
+          dimension.correct(load.date, until, load.rows, values => load.lookup.band(values))
+        })
+
+        expect outcome == model_correct(edit facts, load, until)
+        load.then
+      }
+      :load_late(load) => {
+        outcome = attempt_correction(edit warehouse.dimension, (edit dimension) => {
+          put_in_late(
+            edit dimension,
+            load.date,
+            load.rows,
+            files,
+            values => load.lookup.band(values),
+          )
+        })
+
+        expect outcome == model_load_late(edit facts, load, files)
+        if outcome is :corrected(_) { files.push(File { effective: load.date, rows: load.rows }) }
         load.then
       }
       :clear(then) => {
@@ -344,7 +382,7 @@ test "loads that are run twice agree with the model" (
   run_both(once + once)
 }
 
-test "loads, corrections and clearings on any dates agree with the model" (steps: List<Step>) {
+test "steps of every kind on any dates agree with the model" (steps: List<Step>) {
   run_steps(steps)
 }
 
@@ -375,6 +413,17 @@ test "one-row loads and corrections with clearings between them agree with the m
     var both: List<Step> = [kind.step(load)]
     if clearing is some(restart) { both.push(:clear(restart)) }
     both
+  }))
+}
+
+// These files list nobody twice, so most of them get in, and late ones meet long histories.
+test "late files among loads and corrections agree with the model" (
+  steps: List<(Kind?, Day, Map<Customer, Values>, Lookup, Restart)>,
+) {
+  run_steps(steps.map(((kind, day, file, lookup, then)) => {
+    rows = file.map((customer, values) => Row { customer, values })
+    load = Load { date: day.date, rows, lookup, then }
+    kind?.step(load) else :load_late(load)
   }))
 }
 
