@@ -40,16 +40,27 @@ pub fn Dimension.correct<Customer, Bands, Values, E>(
   claim if fails { identical(self, old self) }
 
   banded = rows.map(row => Row { customer: row.customer, values: band(row.values) })
-  @check_correction(from, until, banded)
-  @relink_all(from, until, banded)
+  if until is some(end) and end <= from { fail :empty_period(from, end) }
+
+  ends = Ends<Customer>.shared(until)
+  @check_correction(ends, banded)
+  @relink_all(from, ends, banded)
 }
 
-// Fails if the period has no days, or else at the first row that can't be recorded.
-fn Dimension.check_correction(self, from: Date, until: Date?, rows: [Row<Customer, Bands>])
-    fails CorrectionRefusal {
-  claim succeeds == @accepts_correction(from, until, rows)
+// When each customer's period ends. One who isn't in the Map has no end.
+type Ends<Customer: Key + Copy + Owned> = shared(Date?) | separate(Map<Customer, Date>)
 
-  if until is some(end) and end <= from { fail :empty_period(from, end) }
+fn Ends.of(self, customer: Customer) -> Date? {
+  match self {
+    :shared(until) => until
+    :separate(ends) => ends.get(customer)
+  }
+}
+
+// Fails at the first row that can't be recorded.
+fn Dimension.check_correction(self, ends: Ends<Customer>, rows: [Row<Customer, Bands>])
+    fails CorrectionRefusal {
+  claim succeeds == @accepts_correction(ends, rows)
 
   var seen = Map<Customer, Bands>()
   for position, row in rows {
@@ -59,7 +70,7 @@ fn Dimension.check_correction(self, from: Date, until: Date?, rows: [Row<Custome
     }
 
     if seen.get_or_insert(row.customer, row.values) != row.values { fail :conflicting(position) }
-    if until is some(end) and @key_on(row.customer, end) is none {
+    if ends.of(row.customer) is some(end) and @key_on(row.customer, end) is none {
       fail :nothing_follows(position, end)
     }
   }
@@ -68,13 +79,14 @@ fn Dimension.check_correction(self, from: Date, until: Date?, rows: [Row<Custome
 fn Dimension.relink_all(
   edit self,
   from: Date,
-  until: Date?,
+  ends: Ends<Customer>,
   rows: [Row<Customer, Bands>],
 ) -> List<KeyChange<Customer, Bands>> {
-  proved require @accepts_correction(from, until, rows)
+  proved require @accepts_correction(ends, rows)
+  proved require every row in rows { ends.of(row.customer) is not some(end) or from < end }
 
   claim every row in rows {
-    @has_corrected(old self, row.customer, row.values, from, until)
+    @has_corrected(old self, row.customer, row.values, from, ends.of(row.customer))
   }
 
   claim every customer: Customer {
@@ -92,7 +104,7 @@ fn Dimension.relink_all(
   for position, row in rows {
     // The rows so far have had their effect, and nobody else has been touched.
     invariant every done in rows[..position] {
-      @has_corrected(old self, done.customer, done.values, from, until)
+      @has_corrected(old self, done.customer, done.values, from, ends.of(done.customer))
     }
 
     invariant every customer: Customer {
@@ -109,10 +121,10 @@ fn Dimension.relink_all(
     }
 
     spec so_far = self
-    changes = @relink(row.customer, row.values, from, until)
+    changes = @relink(row.customer, row.values, from, ends.of(row.customer))
 
     // An importer proves this function again, and needs these lemmas to do it for every type of id.
-    proof corrections_add_up(old self, so_far, self, rows[..position], row, from, until, changes)
+    proof corrections_add_up(old self, so_far, self, rows[..position], row, from, ends, changes)
     proof reports_add_up(old self, so_far, self, report, changes)
     report.append(changes)
   }
@@ -151,16 +163,15 @@ fn Dimension.relink(
 
 // The claims above are written in terms of these definitions.
 
-// Whether the period has a day, the rows agree with each other, and a version follows any end.
+// Whether the rows agree with each other, and a version follows any end.
 spec fn Dimension.accepts_correction(
   self,
-  from: Date,
-  until: Date?,
+  ends: Ends<Customer>,
   rows: [Row<Customer, Bands>],
 ) -> Bool {
-  (until is not some(end) or from < end) and every row in rows {
+  every row in rows {
     (every other in rows { other.customer != row.customer or other.values == row.values })
-      and (until is not some(end) or @key_on(row.customer, end) is not none)
+      and (ends.of(row.customer) is not some(end) or @key_on(row.customer, end) is not none)
   }
 }
 
@@ -234,13 +245,14 @@ proof fn corrections_add_up<Customer: Key + Copy + Owned, Bands: Key + Copy + Ow
   done: [Row<Customer, Bands>],
   row: Row<Customer, Bands>,
   from: Date,
-  until: Date?,
+  ends: Ends<Customer>,
   changes: [KeyChange<Customer, Bands>],
 ) {
   spec customer = row.customer
+  spec until = ends.of(customer)
 
   require every earlier in done {
-    between.has_corrected(before, earlier.customer, earlier.values, from, until)
+    between.has_corrected(before, earlier.customer, earlier.values, from, ends.of(earlier.customer))
   }
 
   require every earlier in done { earlier.customer != customer or earlier.values == row.values }
@@ -257,7 +269,7 @@ proof fn corrections_add_up<Customer: Key + Copy + Owned, Bands: Key + Copy + Ow
 
   claim after.has_corrected(before, customer, row.values, from, until)
   claim every earlier in done {
-    after.has_corrected(before, earlier.customer, earlier.values, from, until)
+    after.has_corrected(before, earlier.customer, earlier.values, from, ends.of(earlier.customer))
   }
 
   claim changes.is_empty() or every earlier in done { earlier.customer != customer }
@@ -281,7 +293,13 @@ proof fn corrections_add_up<Customer: Key + Copy + Owned, Bands: Key + Copy + Ow
 
   prove every earlier in done {
     earlier.customer == customer
-      or after.has_corrected(before, earlier.customer, earlier.values, from, until)
+      or after.has_corrected(
+        before,
+        earlier.customer,
+        earlier.values,
+        from,
+        ends.of(earlier.customer),
+      )
   }
 }
 
