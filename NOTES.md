@@ -13,11 +13,13 @@
 7. After a load, each customer in it has the bands of their row on its date. Other customers and earlier dates are as they were.
 8. A load or a correction that fails changes nothing.
 9. A Dimension that's saved reads back the same. Saved data that breaks one of these rules is refused, except that a version which covers no day is dropped, and the neighbours that this leaves with the same key are joined. Every key, every customer's key on every day, and every `last_loaded` stay as they were saved.
-10. Code under `must not panic` can call `load`, `correct` and `clear_unused_profiles`.
+10. Code under `must not panic` can call `load`, `correct`, `load_late` and `clear_unused_profiles`.
 11. After a correction, each customer in it has their row's bands throughout the period. No day outside it, and no other customer, has changed.
 12. A correction's report covers exactly the days whose key changed, each once, with the right old and new keys.
 13. A clearing takes out exactly the profiles that no version uses, and returns each of them once. Nothing else clears a profile.
 14. After a clearing, every customer has the same bands on every day as before it, and the same `last_loaded`. Loads and corrections accept the same rows as they would have without it.
+15. A late file's row holds from the file's date until the first later load that lists its customer, or for good if none does, whatever was corrected in those days. The file is all or nothing, changes no other day or customer, and reports exactly the days whose key changed.
+16. Where nobody has been corrected, putting in a late file gives each customer the bands on every day, and the `last_loaded`, that timely files would have.
 
 ## Other rules
 - A load's row is late if its customer's `last_loaded` is a later date, even from a load that added no version, or whose change was taken back. A late row is accepted if it agrees with the history as it's been corrected, and otherwise refuses the load. There's no limit on dates, so README.md's ways to undo a load have to keep working.

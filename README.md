@@ -40,6 +40,7 @@ The types of the customer's id, the raw values and the bands are yours. `band` i
 |-|-|
 | `load(effective, rows, band)` | Bands each row, and links its customer to that profile from that date on |
 | `correct(from, until, rows, band)` | Bands each row, gives its customer that profile throughout a period, and reports the days whose key changed |
+| `load_late(effective, rows, files, band)` | Puts in a file after later ones, and reports the days whose key changed |
 | `clear_unused_profiles()` | Clears out the profiles that no version uses, and returns them |
 | `versions(customer)` | Lists their versions, oldest first. Each has a `key`, and covers the days from `from` up to but not including `until`, which is none for the current one. Its `covers(date)` tests a day |
 | `current_key(customer)` | Returns the key of their current version |
@@ -50,7 +51,7 @@ The types of the customer's id, the raw values and the bands are yours. `band` i
 
 A load is all or nothing. It fails with your lookup's own failure, or with a `Refusal` that gives the row's position:
 - `:conflicting(row)`: the load lists a customer twice, in different bands.
-- `:late(row, last_loaded)`: the customer's `last_loaded` is a later date, and this row would change their history, which takes a correction. A late row that agrees with it is accepted, and changes nothing.
+- `:late(row, last_loaded)`: the customer's `last_loaded` is a later date, and this row would change their history, which takes `load_late` or a correction. A late row that agrees with it is accepted, and changes nothing.
 
 If two loads on one date give a customer different bands, the later one wins. Its bands take the place of a version that began on that date. If they're the bands of the version before, that one is open again. The replaced version goes, so a customer and a start date identify a version, but its profile stays until you clear it. **Running a load again can undo another load of the same date,** since it's then the later one. The same goes for a correction with no end that began on that date.
 
@@ -63,7 +64,7 @@ Saved data still reads after you add a case to a band, or a field with a default
 ## Correcting the past
 `correct(from, until, rows, band)` takes rows and a lookup as a load does. Its period runs from `from` up to but not including `until`, or forever if that's `none`. Each customer in it gets the bands of their row on every day of the period, whatever was loaded for those days. The period may begin before their first version.
 - With an end, their `last_loaded` becomes the later of that end and the date they had, even if no day changed.
-- With no end, it becomes the first day, even if that's earlier, and a customer who has never been loaded is added. **A correction with no end discards what was loaded for its customers' later days,** so run those loads again.
+- With no end, it becomes the first day, even if that's earlier, and a customer who has never been loaded is added. **A correction with no end discards what was loaded for its customers' later days,** and their corrections too. For a late file, use `load_late`.
 
 It returns a `KeyChange` for each stretch of days whose key changed, so that you can update the rows that carry those keys. Each has a `customer`, a `from`, an `until` (none if it's open), an `old_key` (none if they had no version then), a `new_key` and `covers(date)`. A stretch is as long as it can be with one old key. They come in the order that customers first appear in the rows, and then by date.
 
@@ -73,15 +74,18 @@ A correction is all or nothing. It fails with your lookup's own failure, or else
 - `:nothing_follows(row, until)`: that customer has no version on the end's date.
 
 ### Putting in a late file
-When February's file comes after March's, correct February for the customers who've been loaded since:
+Keep the files that you've loaded, each as a `File` with its `effective` date and its `rows`. When February's comes after March's and April's, give it to `load_late`, along with those:
 
 ```
-overtaken = february.filter(row => dimension.last_loaded(row.customer) is some(last) and last > feb_1)
-others = february.filter(row => dimension.last_loaded(row.customer) is not some(last) or last <= feb_1)
-report = dimension.correct(feb_1, mar_1, overtaken, band) + dimension.correct(feb_1, none, others, band)
+files = [File { effective: mar_1, rows: march }, File { effective: apr_1, rows: april }]
+report = dimension.load_late(feb_1, february, files, band)
 ```
 
-The others weren't in March's file, so their February bands should carry on. With an end, they'd go back to their old bands on 1 March, or be refused if they're new. If several later files are in, a customer's end is the date of the first one that lists them. Or correct the whole file with no end, and run the later loads again.
+Each row holds from the file's date until the first later file that lists its customer, or for good if none does. **It overrules any correction within those days,** and any load of its own date. Other days and other customers stay as they are, and a new customer is added. If nobody's been corrected, everyone ends up with the bands and the `last_loaded` that they'd have if the file had come on time.
+
+`files` needs every later file that's in, including late ones, and none that's still to go in. **If you leave one out, the late rows overrule it.** Their order doesn't matter, and those of the same date or earlier are ignored, so you can pass all that you have. Only their dates and customers are read.
+
+It's one correction in which each customer has their own end, so it's all or nothing, and reports and moves `last_loaded` in the same way. It fails with your lookup's own failure, with `:conflicting(row)`, or with `:nothing_follows(row, until)` if a row would end at a file that can't be in, since its customer has no version on that date.
 
 ### Undoing a mistyped date
 If February's file was loaded as 2062, correct with the same rows from the right date, with no end. Then run the loads for later dates again, in order, whether they were refused or not. The report doesn't include what those loads change.
@@ -158,7 +162,7 @@ None of the package's calls panics by itself, so code under `must not panic` can
 
 proved.stet states these. The proofs stop here:
 - They're for text ids, a record of three bands, and any lookup that always gives the same values the same answer.
-- All or nothing holds for one call. If you make two, as for a late file, and the second fails, the first one's changes stay.
+- All or nothing holds for one call. If you make two, and the second fails, the first one's changes stay.
 - They cover the calls that return. They don't rule out a panic in your lookup, or running out of memory.
 - Those on saving reach as far as the `Saved` record that's handed to a format, and not to its JSON or bytes.
 - A key keeps its meaning across a restart only if you read your latest save, with the same type of bands. An earlier save gives out the later keys' numbers again, and a renamed field with a default may be read from JSON as that default.

@@ -4,8 +4,8 @@ part of profiles
 
 pub type KeyChange<Customer, Bands> = history.KeyChange<Customer, Bands>
 
-// Why a correction was refused. `row` is a position in its rows, counted from 0. These aren't cases
-// of Refusal, since programs that only load match all of those.
+// Why a correction or a late file was refused. `row` is a position in its rows, counted from 0.
+// These aren't cases of Refusal, since programs that only load match all of those.
 pub type CorrectionRefusal =
   // The end isn't after the first day.
   | empty_period(from: Date, until: Date)

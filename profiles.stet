@@ -3,7 +3,7 @@
 
 pub module
 
-part clearing, correcting, saving
+part clearing, correcting, late_files, saving
 
 import idmap
 import time { Date }

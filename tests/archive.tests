@@ -2,7 +2,7 @@
 // alone.
 
 import json { Json }
-import profiles { Dimension, KeyChange, Row }
+import profiles { Dimension, File, KeyChange, Row }
 import time { Date }
 
 pub const jan_1 = Date { year: 2026, month: 1, day: 1 }
@@ -12,8 +12,6 @@ pub const feb_10 = Date { ..feb_1, day: 10 }
 pub const mar_1 = Date { ..jan_1, month: 3 }
 pub const apr_1 = Date { ..jan_1, month: 4 }
 pub const may_1 = Date { ..jan_1, month: 5 }
-
-pub data File<Customer, Values> { effective: Date, rows: List<Row<Customer, Values>> }
 
 pub data Archive {
   dimension: Dimension<Text, Text> = Dimension.new(),
@@ -80,7 +78,7 @@ pub fn Archive.correct(edit self, from: Date, until: Date?, rows: [(Str, Str)]) 
 }
 
 pub fn Archive.load_late(edit self, effective: Date, rows: [(Str, Str)]) -> List<Entry> {
-  report = put_in_late(edit @dimension, effective, rows_of(rows), @files, band)
+  report = @dimension.load_late(effective, rows_of(rows), @files, band)
   @files.push(File { effective, rows: rows_of(rows) })
   entries(report)
 }
@@ -108,32 +106,3 @@ pub fn Archive.expect_as_if_on_time(self) {
 
 // A Dimension has no `==`, so this gives all that one holds.
 pub fn Archive.contents(self) -> Text { json.encode(Warehouse { dimension: @dimension }) }
-
-// README.md's way to put in a late file.
-pub fn put_in_late<Customer: Key + Copy + Owned, Bands: Key + Copy + Owned, Values: Copy + Owned, E>(
-  edit dimension: Dimension<Customer, Bands>,
-  effective: Date,
-  rows: [Row<Customer, Values>],
-  files: [File<Customer, Values>],
-  lookup: readonly fn(Values) -> Bands fails E,
-) -> List<KeyChange<Customer, Bands>> {
-  later = files.filter(file => file.effective > effective).sorted_by(file => file.effective)
-  var overtaken = Map<Date, List<Row<Customer, Values>>>(), others = List<Row<Customer, Values>>()
-  for row in rows {
-    listing = later.first_where(file => file.rows.any(other => other.customer == row.customer))
-    if dimension.last_loaded(row.customer) is some(last)
-        and last > effective
-        and (listing?.effective else later.first()?.effective) is some(end) {
-      overtaken.get_or_insert(end, []).push(row)
-    } else {
-      others.push(row)
-    }
-  }
-
-  var report = List<KeyChange<Customer, Bands>>()
-  for end, group in overtaken {
-    report.append(dimension.correct(effective, end, group, lookup))
-  }
-
-  report + dimension.correct(effective, none, others, lookup)
-}

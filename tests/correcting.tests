@@ -2,7 +2,7 @@
 
 import bytes { Bytes }
 import json { Json }
-import profiles { CorrectionRefusal, Dimension, Refusal, Row }
+import profiles { CorrectionRefusal, Dimension, File, Refusal, Row }
 import time { Date }
 
 const jan_1 = Date { year: 2026, month: 1, day: 1 }
@@ -184,13 +184,9 @@ fn expect_as_if_in_order(dimension: Dimension<Text, Text>) {
 
 test "README.md's way to put in a late file is as good as loading it on time" {
   var dimension = with_files([(jan_1, january), (mar_1, march)])
-  rows = rows_of(february)
-  overtaken = rows.filter(row => dimension.last_loaded(row.customer) is some(last) and last > feb_1)
-  others =
-    rows.filter(row => dimension.last_loaded(row.customer) is not some(last) or last <= feb_1)
-  report =
-    dimension.correct(feb_1, mar_1, overtaken, band) + dimension.correct(feb_1, none, others, band)
-  expect report.map(change => change.customer) == ["Ann", "Cy", "Bo", "Di"]
+  files = [File { effective: mar_1, rows: rows_of(march) }]
+  report = dimension.load_late(feb_1, rows_of(february), files, band)
+  expect report.map(change => change.customer) == ["Ann", "Bo", "Cy", "Di"]
   expect_as_if_in_order(dimension)
 }
 

@@ -1,7 +1,8 @@
 // Putting in a file after later ones.
 
+import profiles { File }
 import ./archive {
-  Archive, Drawn, NoTier, put_in_late, apr_1, band, feb_1, feb_10, jan_1, jan_10, mar_1,
+  Archive, Drawn, NoTier, apr_1, band, feb_1, feb_10, jan_1, jan_10, mar_1, may_1, rows_of,
   with_january,
 }
 
@@ -51,17 +52,43 @@ test "a late file leaves later months right, even one that had two loads" {
   archive.load(mar_1, [("Ann", "platinum"), ("Bo", "gold")])
   archive.load(mar_1, [("Bo", "bronze")])
   archive.load(apr_1, [("Ann", "platinum"), ("Bo", "bronze")])
-
-  // README.md's other way.
-  archive.correct(feb_1, none, [("Ann", "gold")])
-  for file in archive.files[1..] {
-    archive.dimension.load(file.effective, file.rows, band) catch _ {}
-  }
-
+  _ = archive.load_late(feb_1, [("Ann", "gold")])
   expect archive.tiers("Ann") == [("silver", jan_1), ("gold", feb_1), ("platinum", mar_1)]
   expect archive.tiers("Bo") == [("silver", jan_1), ("bronze", mar_1)]
   expect archive.dimension.last_loaded("Ann") == apr_1
   expect archive.dimension.last_loaded("Bo") == apr_1
+}
+
+test "a late file leaves a correction alone if it doesn't list that customer" {
+  var archive = with_january()
+  archive.load(mar_1, [("Ann", "silver"), ("Bo", "gold")])
+  archive.correct(mar_1, none, [("Bo", "bronze")])
+  expect archive.load_late(feb_1, [("Ann", "gold")]) == [("Ann", feb_1, mar_1, 0, 1)]
+  expect archive.tiers("Bo") == [("silver", jan_1), ("bronze", mar_1)]
+}
+
+test "each customer of a late file has their own end, and a new one is added" {
+  var archive = with_january()
+  archive.load(jan_1, [("Cy", "silver")])
+  archive.load(mar_1, [("Ann", "silver")])
+  archive.load(apr_1, [("Ann", "silver"), ("Bo", "silver")])
+  if each(true, false) { archive.files.reverse() }
+
+  _ = archive.load_late(feb_1, [("Ann", "gold"), ("Bo", "gold"), ("Cy", "gold"), ("Di", "gold")])
+  expect archive.tiers("Ann") == [("silver", jan_1), ("gold", feb_1), ("silver", mar_1)]
+  expect archive.tiers("Bo") == [("silver", jan_1), ("gold", feb_1), ("silver", apr_1)]
+  expect archive.tiers("Cy") == [("silver", jan_1), ("gold", feb_1)]
+  expect archive.tiers("Di") == [("gold", feb_1)]
+  archive.load(may_1, [("Ann", "bronze"), ("Bo", "bronze"), ("Cy", "bronze"), ("Di", "bronze")])
+}
+
+test "a late row can't end at a file that never got in, if that would leave a gap" {
+  var archive = with_january()
+  archive.files.push(File { effective: mar_1, rows: rows_of([("Cy", "silver")]) })
+  before = archive.contents()
+  rows = [("Ann", "gold"), ("Cy", "gold")]
+  expect archive.load_late(feb_1, rows) fails :nothing_follows(1, mar_1)
+  expect archive.contents() == before
 }
 
 // A file that's marked is put in as late, even if a load would have taken it.
@@ -70,7 +97,7 @@ test "files that come in any order end up as if they'd come on time" (drawn: Lis
   for (next, is_marked) in drawn {
     file = next.file()
     if is_marked or not archive.try_load(file.effective, file.rows) {
-      _ = put_in_late(edit archive.dimension, file.effective, file.rows, archive.files, band)
+      _ = archive.dimension.load_late(file.effective, file.rows, archive.files, band)
     }
 
     archive.files.push(file)

@@ -3,9 +3,8 @@
 
 import bytes { Bytes }
 import json { Json }
-import profiles { CorrectionRefusal, Dimension, KeyChange, ProfileKey, Refusal, Row }
+import profiles { CorrectionRefusal, Dimension, File, KeyChange, ProfileKey, Refusal, Row }
 import time { Date }
-import ./archive { File, put_in_late }
 
 // There are few of each, so that generated loads often share customers, bands and dates.
 type Customer = ann | bo | cy
@@ -324,13 +323,7 @@ fn run_steps(steps: [Step]) {
       }
       :load_late(load) => {
         outcome = attempt_correction(edit warehouse.dimension, (edit dimension) => {
-          put_in_late(
-            edit dimension,
-            load.date,
-            load.rows,
-            files,
-            values => load.lookup.band(values),
-          )
+          dimension.load_late(load.date, load.rows, files, values => load.lookup.band(values))
         })
 
         expect outcome == model_load_late(edit facts, load, files)
