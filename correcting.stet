@@ -176,7 +176,7 @@ spec fn Dimension.accepts_correction(
 }
 
 // Whether a customer's history is what it was before, but with these bands throughout the period.
-spec fn Dimension.has_corrected(
+internal spec fn Dimension.has_corrected(
   self,
   before: Dimension<Customer, Bands>,
   customer: Customer,

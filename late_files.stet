@@ -30,11 +30,19 @@ pub fn Dimension.load_late<Customer, Bands, Values, E>(
 }
 
 // Returns the first date after this one on which a file lists each customer.
-fn next_dates<Customer: Key + Copy + Owned, Values>(
+internal fn next_dates<Customer: Key + Copy + Owned, Values>(
   after: Date,
   files: [File<Customer, Values>],
 ) -> Map<Customer, Date> {
-  claim every _, date in result { after < date }
+  claim every customer, date in result {
+    after < date and any file in files { file.effective == date and file.lists(customer) }
+  }
+
+  claim every file in files {
+    file.effective <= after or every row in file.rows {
+      result.get(row.customer) is some(date) and date <= file.effective
+    }
+  }
 
   var dates = Map<Customer, Date>()
   for file in files {
@@ -46,4 +54,8 @@ fn next_dates<Customer: Key + Copy + Owned, Values>(
   }
 
   dates
+}
+
+spec fn File.lists<Customer: Key + Copy + Owned, Values>(self, customer: Customer) -> Bool {
+  @rows.any(row => row.customer == customer)
 }

@@ -7,8 +7,8 @@ import idmap { IdMap }
 import time { Date }
 import ./profile_table { next_number }
 import ./profiles {
-  Dimension, KeyChange, Profile, ProfileKey, Row, Saved, SavedCustomer, keys_that_resolve,
-  reading_undoes_saving, with_profiles,
+  Dimension, File, KeyChange, Profile, ProfileKey, Row, Saved, SavedCustomer, keys_that_resolve,
+  next_dates, reading_undoes_saving, with_profiles,
 }
 
 pub data Values { age: Int, income: Int, tier: Text }
@@ -287,6 +287,129 @@ pub fn correct_and_report(
   }
 
   dimension.correct(from, until, rows, values => lookup.get(values) else fail NoBand {})
+}
+
+pub fn load_late(
+  edit dimension: Dimension<Text, Bands>,
+  effective: Date,
+  rows: [Row<Text, Values>],
+  files: [File<Text, Values>],
+  lookup: Map<Values, Bands>,
+) {
+  spec before = old dimension
+
+  // It succeeds exactly when its rows have bands and agree with each other, and their customers
+  // have a version on the date of each later file that lists them, as they do if it was loaded.
+  claim succeeds == every row in rows {
+    lookup.get(row.values) is some(bands)
+      and (every other in rows {
+        other.customer != row.customer or lookup.get(other.values) == bands
+      })
+      and every file in files {
+        if effective < file.effective and file.rows.any(other => other.customer == row.customer) {
+          before.key_on(row.customer, file.effective) is not none
+        }
+      }
+  }
+
+  claim if fails { identical(dimension, before) }
+
+  // A row holds until a later file lists its customer.
+  claim if succeeds {
+    every row in rows {
+      every date: Date {
+        if effective <= date and not is_listed_between(files, row.customer, effective, date) {
+          dimension.bands_on(row.customer, date) == lookup.get(row.values)
+        }
+      }
+    }
+  }
+
+  // Every other day is left alone.
+  claim every customer: Text {
+    every date: Date {
+      if date < effective or is_listed_between(files, customer, effective, date) {
+        dimension.key_on(customer, date) == before.key_on(customer, date)
+      }
+    }
+  }
+
+  // So are other customers, and the meaning of each key.
+  claim every customer: Text {
+    rows.any(row => row.customer == customer)
+      or (dimension.versions(customer) == before.versions(customer)
+        and dimension.last_loaded(customer) == before.last_loaded(customer))
+  }
+
+  claim every key: ProfileKey<Bands> {
+    if before.bands_of(key) is some(bands) { dimension.bands_of(key) == bands }
+  }
+
+  _ = dimension.load_late(effective, rows, files, values => lookup.get(values) else fail NoBand {})
+
+  spec ends = next_dates(effective, files)
+  prove every customer: Text {
+    every date: Date {
+      is_listed_between(files, customer, effective, date)
+        == (ends.get(customer) is some(end) and end <= date)
+    }
+  }
+
+  prove every row in rows {
+    dimension.has_corrected(
+      before,
+      row.customer,
+      lookup[row.values],
+      effective,
+      ends.get(row.customer),
+    )
+  }
+}
+
+// The same late file, and what it reports.
+pub fn load_late_and_report(
+  edit dimension: Dimension<Text, Bands>,
+  effective: Date,
+  rows: [Row<Text, Values>],
+  files: [File<Text, Values>],
+  lookup: Map<Values, Bands>,
+) -> List<KeyChange<Text, Bands>> {
+  spec before = old dimension
+
+  // A caller who updates dated facts by `covers` misses none that's stale, and touches no other.
+  claim if succeeds {
+    every customer: Text {
+      every date: Date {
+        (dimension.key_on(customer, date) != before.key_on(customer, date))
+          == any change in result { change.customer == customer and change.covers(date) }
+      }
+    }
+  }
+
+  claim if succeeds {
+    every change in result {
+      every date: Date {
+        if change.covers(date) {
+          before.key_on(change.customer, date) == change.old_key
+            and dimension.key_on(change.customer, date) == change.new_key
+        }
+      }
+    }
+  }
+
+  dimension.load_late(effective, rows, files, values => lookup.get(values) else fail NoBand {})
+}
+
+// Whether a file lists the customer after one date, and no later than another.
+spec fn is_listed_between(
+  files: [File<Text, Values>],
+  customer: Text,
+  after: Date,
+  last: Date,
+) -> Bool {
+  any file in files {
+    after < file.effective <= last and file.rows.any(row => row.customer == customer)
+  }
 }
 
 pub fn clear(edit dimension: Dimension<Text, Bands>) -> List<Profile<Bands>> {
