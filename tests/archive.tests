@@ -73,6 +73,20 @@ pub fn Archive.load(edit self, effective: Date, rows: [(Str, Str)]) {
   @files.push(File { effective, rows: rows_of(rows) })
 }
 
+// Keeps a file under its right date, and returns whether it was accepted under the one that's
+// typed.
+pub fn Archive.load_as(edit self, typed: Date, right: Date, rows: [(Str, Str)]) -> Bool {
+  @files.push(File { effective: right, rows: rows_of(rows) })
+  @try_load(typed, rows_of(rows))
+}
+
+// README.md's way to undo a mistyped date.
+pub fn Archive.redate(edit self, _typed: Date, right: Date) {
+  at = @files.find_where(file => file.effective == right) else panic("it was kept")
+  _ = @dimension.correct(right, none, @files[at].rows, band)
+  for file in copy @files[at + 1..] { _ = @try_load(file.effective, file.rows) }
+}
+
 pub fn Archive.correct(edit self, from: Date, until: Date?, rows: [(Str, Str)]) {
   _ = @dimension.correct(from, until, rows_of(rows), band)
 }
