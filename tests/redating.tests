@@ -1,7 +1,7 @@
 // Undoing a mistyped date.
 
 import time { Date }
-import ./archive { Archive, apr_1, feb_1, jan_1, jan_10, mar_1, may_1, with_january }
+import ./archive { Archive, Drawn, apr_1, feb_1, feb_10, jan_1, jan_10, mar_1, may_1, with_january }
 
 const in_2016 = Date { ..feb_1, year: 2016 }
 const in_2062 = Date { ..feb_1, year: 2062 }
@@ -38,4 +38,33 @@ test "a customer who was new in a file that was dated too early loses the days b
   expect archive.load_as(in_2016, feb_1, [("Cy", "gold")])
   archive.redate(in_2016, feb_1)
   expect archive.tiers("Cy") == [("gold", feb_1)]
+}
+
+// A wrong date may be that of another file, between two, or beyond them all.
+table Slip    | date: Date {
+  long_before | in_2016
+  january     | jan_1
+  in_january  | jan_10
+  february    | feb_1
+  in_february | feb_10
+  march       | mar_1
+  april       | apr_1
+  long_after  | in_2062
+}
+
+test "once any wrong dates are undone, it's as if they'd been right" (
+  drawn: List<(Drawn, Slip?)>,
+  is_newest_first: Bool,
+) {
+  var archive = Archive {}, mistakes = List<(Date, Date)>()
+  for (next, slip) in drawn.sorted_by(((next, _)) => next.month) {
+    file = next.file()
+    _ = archive.try_load(slip?.date else file.effective, file.rows)
+    if slip is some(typed) { mistakes.push((typed.date, file.effective)) }
+    archive.files.push(file)
+  }
+
+  if is_newest_first { mistakes.reverse() }
+  for (typed, right) in mistakes { archive.redate(typed, right) }
+  archive.expect_as_if_on_time()
 }
