@@ -19,7 +19,8 @@
 13. A clearing takes out exactly the profiles that no version uses, and returns each of them once. Nothing else clears a profile.
 14. After a clearing, every customer has the same bands on every day as before it, and the same `last_loaded`. Loads and corrections accept the same rows as they would have without it.
 15. A late file's row holds from the file's date until the first later load that lists its customer, or for good if none does, whatever was corrected in those days. The file is all or nothing, changes no other day or customer, and reports exactly the days whose key changed.
-16. Where nobody has been corrected, putting in a late file gives each customer the bands on every day, and the `last_loaded`, that timely files would have.
+16. Where nobody has been corrected, putting in a late file and undoing a mistyped date, early or late, give each customer the bands on every day, and the `last_loaded`, that timely, rightly dated files would have.
+17. Undoing a date is all or nothing, and discards only the corrections that README.md names.
 
 ## Other rules
 - A load's row is late if its customer's `last_loaded` is a later date, even from a load that added no version, or whose change was taken back. A late row is accepted if it agrees with the history as it's been corrected, and otherwise refuses the load. There's no limit on dates, so README.md's ways to undo a load have to keep working.

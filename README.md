@@ -41,6 +41,7 @@ The types of the customer's id, the raw values and the bands are yours. `band` i
 | `load(effective, rows, band)` | Bands each row, and links its customer to that profile from that date on |
 | `correct(from, until, rows, band)` | Bands each row, gives its customer that profile throughout a period, and reports the days whose key changed |
 | `load_late(effective, rows, files, band)` | Puts in a file after later ones, and reports the days whose key changed |
+| `redate(typed, right, files, band)` | Undoes a mistyped date, by putting your files in again, and reports what changed |
 | `clear_unused_profiles()` | Clears out the profiles that no version uses, and returns them |
 | `versions(customer)` | Lists their versions, oldest first. Each has a `key`, and covers the days from `from` up to but not including `until`, which is none for the current one. Its `covers(date)` tests a day |
 | `current_key(customer)` | Returns the key of their current version |
@@ -64,7 +65,7 @@ Saved data still reads after you add a case to a band, or a field with a default
 ## Correcting the past
 `correct(from, until, rows, band)` takes rows and a lookup as a load does. Its period runs from `from` up to but not including `until`, or forever if that's `none`. Each customer in it gets the bands of their row on every day of the period, whatever was loaded for those days. The period may begin before their first version.
 - With an end, their `last_loaded` becomes the later of that end and the date they had, even if no day changed.
-- With no end, it becomes the first day, even if that's earlier, and a customer who has never been loaded is added. **A correction with no end discards what was loaded for its customers' later days,** and their corrections too. For a late file, use `load_late`.
+- With no end, it becomes the first day, even if that's earlier, and a customer who has never been loaded is added. **A correction with no end discards what was loaded for its customers' later days,** and their corrections too. A late file and a mistyped date have their own calls, below.
 
 It returns a `KeyChange` for each stretch of days whose key changed, so that you can update the rows that carry those keys. Each has a `customer`, a `from`, an `until` (none if it's open), an `old_key` (none if they had no version then), a `new_key` and `covers(date)`. A stretch is as long as it can be with one old key. They come in the order that customers first appear in the rows, and then by date.
 
@@ -88,14 +89,33 @@ Each row holds from the file's date until the first later file that lists its cu
 It's one correction in which each customer has their own end, so it's all or nothing, and reports and moves `last_loaded` in the same way. It fails with your lookup's own failure, with `:conflicting(row)`, or with `:nothing_follows(row, until)` if a row would end at a file that can't be in, since its customer has no version on that date.
 
 ### Undoing a mistyped date
-If February's file was loaded as 2062, correct with the same rows from the right date, with no end. Then run the loads for later dates again, in order, whether they were refused or not. The report doesn't include what those loads change.
+If February's file was loaded as 2062, give `redate` the date that was typed, the right one, and your files under their right dates:
 
 ```
-report = dimension.correct(feb_1, none, february, band)
-dimension.load(mar_1, march, band)
+files = [
+  File { effective: feb_1, rows: february },
+  File { effective: mar_1, rows: march },
+  File { effective: apr_1, rows: april },
+]
+report = dimension.redate(Date { year: 2062, month: 2, day: 1 }, feb_1, files, band)
 ```
 
-A correction never removes a customer. To be rid of a load altogether, along with every load since, don't just put an earlier copy back. That copy doesn't know the keys given out since, and would give their numbers to other bands. Take its customers, and keep the latest profiles. `Saved` comes from this package too.
+The typed date may be too late or too early. `files` needs every file from the earlier of the two dates on: the mistyped one, those that were accepted, and those that the wrong date kept out. Put those that share a date in the order they came. Older ones are ignored, so you can pass all that you have. They're put in again in date order. If nobody's been corrected, everyone ends up with the bands and the `last_loaded` that they'd have if the date had been right. If several dates were wrong, undo each, in any order, with every file under its right date.
+
+**This discards corrections,** so make them again afterwards:
+- A customer in any of those files loses every correction of the days from the first one that lists them.
+- If the typed date was too early, a customer in a file of the right date also loses those from the typed date on. Until their first file, they keep the bands that they had on the day before the typed date, even if a correction gave those.
+
+Earlier days and other customers stay as they are. Every row is banded again, so if your thresholds have changed since, band each file as it was banded then, and pass the bands as its values.
+
+The report's `changes` has a `KeyChange` for each stretch of days that has another key now, by customer and then by date. If a customer was new on a date that was too early, they lose the days before their first file. Those days have no new key, so the report lists the customer in `starts_later`.
+
+It's all or nothing. It fails with your lookup's own failure, or else with a `RedatingRefusal`:
+- `:no_file(right)`: none of the files has the right date.
+- `:conflicting(file, row)`: an earlier row of that file puts that customer in other bands.
+
+### Undoing a load
+None of these calls removes a customer. To be rid of a load altogether, along with every load since, don't just put an earlier copy back. That copy doesn't know the keys given out since, and would give their numbers to other bands. Take its customers, and keep the latest profiles. `Saved` comes from this package too.
 
 ```
 mixed = Saved { profiles: latest.stand_in().profiles, customers: earlier.stand_in().customers }

@@ -3,7 +3,7 @@
 
 pub module
 
-part clearing, correcting, late_files, saving
+part clearing, correcting, late_files, redating, saving
 
 import idmap
 import time { Date }

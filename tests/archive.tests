@@ -80,11 +80,10 @@ pub fn Archive.load_as(edit self, typed: Date, right: Date, rows: [(Str, Str)]) 
   @try_load(typed, rows_of(rows))
 }
 
-// README.md's way to undo a mistyped date.
-pub fn Archive.redate(edit self, _typed: Date, right: Date) {
-  at = @files.find_where(file => file.effective == right) else panic("it was kept")
-  _ = @dimension.correct(right, none, @files[at].rows, band)
-  for file in copy @files[at + 1..] { _ = @try_load(file.effective, file.rows) }
+// Returns the report's entries, and the customers who start later.
+pub fn Archive.redate(edit self, typed: Date, right: Date) -> (List<Entry>, List<Text>) {
+  report = @dimension.redate(typed, right, @files, band)
+  (entries(report.changes), report.starts_later)
 }
 
 pub fn Archive.correct(edit self, from: Date, until: Date?, rows: [(Str, Str)]) {

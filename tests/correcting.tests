@@ -190,7 +190,7 @@ test "README.md's way to put in a late file is as good as loading it on time" {
   expect_as_if_in_order(dimension)
 }
 
-test "so is a correction with no end and then the later loads, for a late file or a mistyped date" {
+test "after a correction with no end, the load that it discarded can be run again" {
   var dimension = with_files([(jan_1, january), (mar_1, march)])
   if each(true, false) { load(edit dimension, mistyped, february) }
   _ = correct(edit dimension, feb_1, none, february)

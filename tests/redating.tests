@@ -1,7 +1,10 @@
 // Undoing a mistyped date.
 
+import profiles { File, RedatingRefusal }
 import time { Date }
-import ./archive { Archive, Drawn, apr_1, feb_1, feb_10, jan_1, jan_10, mar_1, may_1, with_january }
+import ./archive {
+  Archive, Drawn, NoTier, apr_1, feb_1, feb_10, jan_1, jan_10, mar_1, may_1, rows_of, with_january,
+}
 
 const in_2016 = Date { ..feb_1, year: 2016 }
 const in_2062 = Date { ..feb_1, year: 2062 }
@@ -17,7 +20,14 @@ fn with_march_refused() -> Archive {
 
 test "undoing a date gets a refused file in, even if a later one was accepted" {
   var archive = with_march_refused()
-  archive.redate(in_2062, feb_1)
+  (silver, gold, platinum) = (u64(0), u64(1), u64(3))
+  expect archive.redate(in_2062, feb_1).0 == [
+    ("Ann", feb_1, mar_1, silver, gold),
+    ("Ann", mar_1, in_2062, silver, platinum),
+    ("Ann", in_2062, none, gold, platinum),
+    ("Bo", mar_1, apr_1, silver, gold),
+  ]
+
   expect archive.tiers("Ann") == [("silver", jan_1), ("gold", feb_1), ("platinum", mar_1)]
   expect archive.tiers("Bo") == [("silver", jan_1), ("gold", mar_1), ("bronze", apr_1)]
   expect archive.dimension.last_loaded("Ann") == mar_1
@@ -29,16 +39,59 @@ test "undoing a date that was too early gives the days between back their bands"
   var archive = with_january()
   typed = each(jan_1, jan_10)
   expect archive.load_as(typed, feb_1, [("Ann", "gold")])
-  archive.redate(typed, feb_1)
+  expect archive.redate(typed, feb_1) == ([("Ann", typed, feb_1, 1, 0)], [])
   expect archive.tiers("Ann") == [("silver", jan_1), ("gold", feb_1)]
 }
 
 test "a customer who was new in a file that was dated too early loses the days between" {
   var archive = with_january()
   expect archive.load_as(in_2016, feb_1, [("Cy", "gold")])
-  archive.redate(in_2016, feb_1)
+  expect archive.redate(in_2016, feb_1) == ([], ["Cy"])
   expect archive.tiers("Cy") == [("gold", feb_1)]
 }
+
+test "undoing a date discards a customer's corrections only from their first file on" {
+  var archive = with_march_refused()
+  archive.correct(jan_10, none, [("Cy", "gold")])
+  archive.correct(jan_10, feb_10, [("Ann", "bronze"), ("Bo", "bronze")])
+  archive.correct(may_1, none, [("Bo", "platinum"), ("Cy", "platinum")])
+
+  _ = archive.redate(in_2062, feb_1)
+  expect archive.tiers("Ann")
+    == [("silver", jan_1), ("bronze", jan_10), ("gold", feb_1), ("platinum", mar_1)]
+  expect archive.tiers("Bo") == [
+    ("silver", jan_1),
+    ("bronze", jan_10),
+    ("silver", feb_10),
+    ("gold", mar_1),
+    ("bronze", apr_1),
+  ]
+  expect archive.tiers("Cy") == [("gold", jan_10), ("platinum", may_1)]
+}
+
+test "a lookup's failure comes before a missing file, then a conflict, and none changes anything" {
+  var archive = with_march_refused()
+  before = archive.contents()
+  archive.files.push(File { effective: may_1, rows: rows_of([("Bo", "gold"), ("Bo", "silver")]) })
+  expect archive.redate(in_2062, feb_1) fails :conflicting(4, 1)
+  expect archive.redate(in_2062, feb_10) fails :no_file(feb_10)
+
+  archive.files.push(File { effective: may_1, rows: rows_of([("Bo", "")]) })
+  expect archive.redate(in_2062, feb_10) fails NoTier {}
+  expect archive.contents() == before
+}
+
+test "files from before both dates aren't banded or checked" {
+  var archive = with_march_refused()
+  archive.files.push(File { effective: jan_10, rows: rows_of([("Cy", "gold"), ("Cy", "")]) })
+  _ = archive.redate(in_2062, feb_1)
+  expect archive.tiers("Cy").is_empty()
+}
+
+expect "{RedatingRefusal.no_file(feb_1)}" == "none of the files is dated 2026-02-01"
+
+expect "{RedatingRefusal.conflicting(4, 1)}"
+  == "files[4].rows[1] puts a customer in other bands than an earlier row does"
 
 // A wrong date may be that of another file, between two, or beyond them all.
 table Slip    | date: Date {
@@ -65,6 +118,6 @@ test "once any wrong dates are undone, it's as if they'd been right" (
   }
 
   if is_newest_first { mistakes.reverse() }
-  for (typed, right) in mistakes { archive.redate(typed, right) }
+  for (typed, right) in mistakes { _ = archive.redate(typed, right) }
   archive.expect_as_if_on_time()
 }
