@@ -3,7 +3,9 @@
 
 import bytes { Bytes }
 import json { Json }
-import profiles { CorrectionRefusal, Dimension, File, KeyChange, ProfileKey, Refusal, Row }
+import profiles {
+  CorrectionRefusal, Dimension, File, KeyChange, ProfileKey, RedatingRefusal, Refusal, Row,
+}
 import time { Date }
 
 // There are few of each, so that generated loads often share customers, bands and dates.
@@ -32,8 +34,13 @@ data NoBand { values: Values }
 type Restart = no | from_json | from_bytes
 data Load { date: Date, rows: List<Row<Customer, Values>>, lookup: Lookup, then: Restart }
 
-// A correction's period starts on its load's date.
-type Step = load(Load) | correct(Load, until: Date?) | load_late(Load) | clear(then: Restart)
+// A correction's period starts on its load's date, and a redated load has its right one.
+type Step =
+  | load(Load)
+  | correct(Load, until: Date?)
+  | load_late(Load)
+  | redate(Load, typed: Date)
+  | clear(then: Restart)
 
 // A fact that a correction overruled is kept, since its customer and its profile stay. A profile
 // is listed while any fact with its bands isn't cleared.
@@ -52,6 +59,8 @@ type Outcome =
   | refused(Refusal)
   | corrected(report: List<Entry>)
   | not_corrected(CorrectionRefusal)
+  | redated(report: List<Entry>, starts_later: List<Customer>)
+  | not_redated(RedatingRefusal)
   | no_band(Values)
 
 data Warehouse { dimension: Dimension<Customer, Bands> }
@@ -166,6 +175,53 @@ fn overrule(edit facts: List<Fact>, load: Load, end_of: fn(Customer) -> Date?) -
 
   customers = Set.of(load.rows.map(row => row.customer)).keys()
   :corrected(customers.flat_map(customer => differences(before, facts, customer)))
+}
+
+// The files take the place of every fact about a customer from the first one that lists them. For
+// those of the right date, that goes back to the typed date if it's earlier.
+fn model_redate(
+  edit facts: List<Fact>,
+  load: Load,
+  typed: Date,
+  files: [File<Customer, Values>],
+) -> Outcome {
+  loads = files.map(file => Load {
+    ..load,
+    date: file.effective,
+    rows: file.rows.filter(_ => file.effective >= typed or file.effective >= load.date),
+  })
+
+  if loads.filter_map(next => next.first_unbanded()).first() is some(values) {
+    return :no_band(values)
+  }
+
+  for position, next in loads {
+    for at in 0..next.rows.size {
+      if next.conflicts_at(at) { return :not_redated(:conflicting(position, at)) }
+    }
+  }
+
+  given = loads.sorted_by(next => next.date.day_number()).flat_map(next => {
+    next.rows.map(row => {
+      Fact { customer: row.customer, date: next.date, bands: load.lookup.bands(row.values) }
+    })
+  })
+
+  before = copy facts
+  for edit fact in facts {
+    if given.any(other => {
+      other.customer == fact.customer
+        and (other.date <= fact.date or (other.date == load.date and typed <= fact.date))
+    }) {
+      fact.is_overruled = true
+    }
+  }
+
+  facts.extend(given)
+  customers = Set.of(given.map(fact => fact.customer)).keys()
+  report = customers.flat_map(customer => differences(before, facts, customer))
+  lost = report.filter(entry => entry.now is none).map(entry => entry.customer)
+  :redated(report.filter(entry => entry.now is not none), Set.of(lost).keys())
 }
 
 // There's one key for each combination of bands, numbered in the order they first came.
@@ -283,13 +339,41 @@ fn attempt_correction(
     }
   }
 
-  :corrected(report.map(change => Entry {
+  :corrected(entries(dimension, report))
+}
+
+fn attempt_redating(
+  edit dimension: Dimension<Customer, Bands>,
+  load: Load,
+  typed: Date,
+  files: [File<Customer, Values>],
+) -> Outcome {
+  report = dimension.redate(
+    typed,
+    load.date,
+    files,
+    values => load.lookup.band(values),
+  ) catch failure {
+    return match failure {
+      RedatingRefusal(refusal) => :not_redated(refusal)
+      NoBand(no_band) => :no_band(no_band.values)
+    }
+  }
+
+  :redated(entries(dimension, report.changes), report.starts_later)
+}
+
+fn entries(
+  dimension: Dimension<Customer, Bands>,
+  report: [KeyChange<Customer, Bands>],
+) -> List<Entry> {
+  report.map(change => Entry {
     customer: change.customer,
     from: change.from,
     until: change.until,
     was: change.old_key.map(key => copy dimension.bands_of(key) else panic("it resolves")),
     now: copy dimension.bands_of(change.new_key),
-  }))
+  })
 }
 
 fn restarted(take warehouse: Warehouse, restart: Restart) -> Warehouse? {
@@ -328,6 +412,13 @@ fn run_steps(steps: [Step]) {
 
         expect outcome == model_load_late(edit facts, load, files)
         if outcome is :corrected(_) { files.push(File { effective: load.date, rows: load.rows }) }
+        load.then
+      }
+      :redate(load, typed) => {
+        files.push(File { effective: load.date, rows: load.rows })
+        outcome = attempt_redating(edit warehouse.dimension, load, typed, files)
+        expect outcome == model_redate(edit facts, load, typed, files)
+        if outcome is not :redated(_, _) { _ = files.pop() }
         load.then
       }
       :clear(then) => {
@@ -417,6 +508,19 @@ test "late files among loads and corrections agree with the model" (
     rows = file.map((customer, values) => Row { customer, values })
     load = Load { date: day.date, rows, lookup, then }
     kind?.step(load) else :load_late(load)
+  }))
+}
+
+// A file that has a typed date is loaded with that, and then redated.
+test "undone dates among loads and corrections agree with the model" (
+  steps: List<(Kind, Day, Day?, Map<Customer, Values>, Lookup, Restart)>,
+) {
+  run_steps(steps.flat_map(((kind, day, typed, file, lookup, then)) => {
+    rows = file.map((customer, values) => Row { customer, values })
+    load = Load { date: day.date, rows, lookup, then }
+    var both: List<Step> = [kind.step(Load { ..load, date: (typed else day).date })]
+    if typed is some(wrong) { both.push(:redate(load, wrong.date)) }
+    both
   }))
 }
 
