@@ -13,7 +13,7 @@
 7. After a load, each customer in it has the bands of their row on its date. Other customers and earlier dates are as they were.
 8. A load or a correction that fails changes nothing.
 9. A Dimension that's saved reads back the same. Saved data that breaks one of these rules is refused, except that a version which covers no day is dropped, and the neighbours that this leaves with the same key are joined. Every key, every customer's key on every day, and every `last_loaded` stay as they were saved.
-10. Code under `must not panic` can call `load`, `correct`, `load_late` and `clear_unused_profiles`.
+10. Code under `must not panic` can call `load`, `correct`, `load_late`, `redate` and `clear_unused_profiles`.
 11. After a correction, each customer in it has their row's bands throughout the period. No day outside it, and no other customer, has changed.
 12. A correction's report covers exactly the days whose key changed, each once, with the right old and new keys.
 13. A clearing takes out exactly the profiles that no version uses, and returns each of them once. Nothing else clears a profile.

@@ -168,6 +168,10 @@ Late files:
 - The report covers exactly the days whose key changed, with the right old and new keys.
 - A late file fails exactly when a lookup fails or one of its two refusals applies, and then changes nothing.
 
+Mistyped dates:
+- Undoing one fails exactly when a lookup fails or one of its two refusals applies, and then changes nothing. So no file is refused for being late.
+- Days before both dates, customers who aren't in the files from then on, and what each key means are as they were. What the other days become is only tested.
+
 Clearings:
 - A clearing returns exactly the listed profiles that no version uses, each once, with their bands, in the order that they were listed. If there are none, it changes nothing.
 - Those are no longer listed, and can't be looked up either way. The rest keep their keys and their order.
@@ -183,7 +187,7 @@ Saving:
   - A version has the same key as the one before, or a key that was never given out.
 - What's accepted keeps its keys, its customers, each customer's key on every day, and each `last_loaded`. A cleared profile stays cleared unless a version uses it. A customer's versions are read back as they stand, unless one of them covers no day, as in data from earlier releases.
 
-None of the package's calls panics by itself, so code under `must not panic` can call `load`, `correct`, `load_late` and `clear_unused_profiles`.
+None of the package's calls panics by itself, so code under `must not panic` can call `load`, `correct`, `load_late`, `redate` and `clear_unused_profiles`.
 
 proved.stet states these. The proofs stop here:
 - They're for text ids, a record of three bands, and any lookup that always gives the same values the same answer.
@@ -197,9 +201,9 @@ proved.stet states these. The proofs stop here:
 
 ## What's only tested
 - That JSON and bytes carry a saved Dimension unchanged, and that files that earlier releases saved still read.
-- That late files leave the bands and the `last_loaded` that timely ones would have.
-- The ways to undo a load, and reading saved data after the type of the bands has changed.
+- That late files and undone dates leave the bands and the `last_loaded` that timely, rightly dated files would have, and what undoing a date discards and reports.
+- The way to undo a load, and reading saved data after the type of the bands has changed.
 - Which failure and row a failed load or correction reports, the order of the customers in `customers()` and in a report, and that a load bands each row once.
-- Other types of ids and bands. A plain model is compared with the package on generated loads, corrections, late files and clearings, with any dates, lookups that change or fail, and restarts between them.
-- That the compiler refuses a lookup that changes state, and that the first example and jobs that load, correct and clear under `must not panic` each prove and run in a program of their own.
+- Other types of ids and bands. A plain model is compared with the package on generated loads, corrections, late files, undone dates and clearings, with any dates, lookups that change or fail, and restarts between them.
+- That the compiler refuses a lookup that changes state, and that the first example and jobs that load, correct, mend and clear under `must not panic` each prove and run in a program of their own.
 - Size: a million customers and up to 1.1 million profiles, loaded three times, saved and read back. A correction of a million rows takes about a second, and so do a million corrections of one row among a million customers. Clearing a million profiles among a million customers takes less. Everything is held in memory. With tens of thousands of profiles, use `stet build`, since a development build takes longer for each one that it adds. Once a profile is cleared, that goes for saving and reading too.

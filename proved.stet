@@ -412,6 +412,53 @@ spec fn is_listed_between(
   }
 }
 
+pub fn redate(
+  edit dimension: Dimension<Text, Bands>,
+  typed: Date,
+  right: Date,
+  files: [File<Text, Values>],
+  lookup: Map<Values, Bands>,
+) {
+  spec before = old dimension
+
+  // No file is refused for what's been loaded since. It only takes one of the right date, and rows
+  // that have bands and agree within each file.
+  claim succeeds
+    == (files.any(file => file.effective == right) and every file in files {
+      (file.effective < typed and file.effective < right) or every row in file.rows {
+        lookup.get(row.values) is some(bands) and every other in file.rows {
+          other.customer != row.customer or lookup.get(other.values) == bands
+        }
+      }
+    })
+
+  claim if fails { identical(dimension, before) }
+
+  // Days before both dates, other customers and the meaning of each key are left alone.
+  claim every customer: Text {
+    every date: Date {
+      if date < typed and date < right {
+        dimension.key_on(customer, date) == before.key_on(customer, date)
+      }
+    }
+  }
+
+  claim every customer: Text {
+    (any file in files {
+      (typed <= file.effective or right <= file.effective)
+        and file.rows.any(row => row.customer == customer)
+    })
+      or (dimension.versions(customer) == before.versions(customer)
+        and dimension.last_loaded(customer) == before.last_loaded(customer))
+  }
+
+  claim every key: ProfileKey<Bands> {
+    if before.bands_of(key) is some(bands) { dimension.bands_of(key) == bands }
+  }
+
+  _ = dimension.redate(typed, right, files, values => lookup.get(values) else fail NoBand {})
+}
+
 pub fn clear(edit dimension: Dimension<Text, Bands>) -> List<Profile<Bands>> {
   spec before = old dimension
 

@@ -67,8 +67,17 @@ pub fn Dimension.redate<Customer, Bands, Values, E>(
 fn first_conflict<Customer: Key + Copy + Owned, Bands: Key + Copy + Owned>(
   rows: [Row<Customer, Bands>],
 ) -> Int? {
+  claim (result is none) == every row in rows {
+    every other in rows { other.customer != row.customer or other.values == row.values }
+  }
+
   var seen = Map<Customer, Bands>()
   for position, row in rows {
+    invariant every earlier in rows[..position] { seen.get(earlier.customer) == earlier.values }
+    invariant every customer, bands in seen {
+      rows[..position].has(Row { customer, values: bands })
+    }
+
     if seen.get_or_insert(row.customer, row.values) != row.values { return position }
   }
 
@@ -82,6 +91,14 @@ fn Dimension.replay(
   start: Date,
   right: Date,
 ) -> Map<Customer, History<Bands>?> {
+  proved require every file in files { file.rows.is_empty() or start <= file.effective }
+
+  claim @keeps_days_before(old self, start)
+  claim every customer: Customer {
+    files.any(file => file.lists(customer))
+      or @histories.get(customer) == (old @histories).get(customer)
+  }
+
   // The mistyped file may have changed its customers from `start` on, ahead of their first file.
   var misdated = Set<Customer>()
   for file in files {
@@ -90,7 +107,19 @@ fn Dimension.replay(
 
   var earlier = Map<Customer, History<Bands>?>()
   for file in files {
+    invariant @keeps_days_before(old self, start)
+    invariant every customer: Customer {
+      files.any(any_file => any_file.lists(customer))
+        or @histories.get(customer) == (old @histories).get(customer)
+    }
+
     for row in file.rows {
+      invariant @keeps_days_before(old self, start)
+      invariant every customer: Customer {
+        files.any(any_file => any_file.lists(customer))
+          or @histories.get(customer) == (old @histories).get(customer)
+      }
+
       var forget_from = file.effective
       if not earlier.has(row.customer) {
         earlier[row.customer] = copy @histories.get(row.customer)
@@ -113,6 +142,11 @@ fn Dimension.link_afresh(
   effective: Date,
   forget_from: Date,
 ) {
+  claim @keeps_days_before(old self, min(effective, forget_from))
+  claim every other: Customer {
+    other == customer or @histories.get(other) == (old @histories).get(other)
+  }
+
   key = @table.find_or_add(bands)
   if edit @histories.get(customer) is some(history)
       and history.versions.last_where(version => version.from < forget_from)?.key is some(kept) {
@@ -144,4 +178,13 @@ fn Dimension.differences_from(
   }
 
   Redating { changes, starts_later }
+}
+
+// Whether everyone has the key that they had on each day before this one.
+spec fn Dimension.keeps_days_before(self, before: Dimension<Customer, Bands>, end: Date) -> Bool {
+  every customer: Customer {
+    every date: Date {
+      date >= end or @key_on(customer, date) == before.key_on(customer, date)
+    }
+  }
 }

@@ -13,6 +13,7 @@ rm src/*
 cat > src/job.stet <<'END'
 must not panic
 
+import time { Date }
 import warehouse/profiles { Dimension, File }
 
 pub fn load_late(
@@ -24,6 +25,16 @@ pub fn load_late(
   true
 }
 
+pub fn redate(
+  edit dimension: Dimension<Text, Text>,
+  typed: Date,
+  right: Date,
+  files: [File<Text, Text>],
+) -> Bool {
+  _ = dimension.redate(typed, right, files, v => v) catch _ { return false }
+  true
+}
+
 // The package is proved again for each pair of types, and these are harder than plain text.
 pub type Tier = basic | silver | gold
 pub data Bands { age: Int, tier: Tier, region: Text }
@@ -31,8 +42,10 @@ pub data Bands { age: Int, tier: Tier, region: Text }
 pub fn mend_records(
   edit dimension: Dimension<(Int, Text), Bands>,
   file: File<(Int, Text), Bands>,
+  typed: Date,
   files: [File<(Int, Text), Bands>],
 ) -> Bool {
+  _ = dimension.redate(typed, file.effective, files, v => v) catch _ { return false }
   _ = dimension.load_late(file.effective, file.rows, files, v => v) catch _ { return false }
   true
 }
@@ -54,6 +67,11 @@ fn main() {
   for file in files { dimension.load(file.effective, file.rows, v => v) }
   if not job.load_late(edit dimension, ann(2, "gold"), files) { panic("refused") }
 
+  april = ann(4, "platinum")
+  typed = Date { ..april.effective, year: 2062 }
+  dimension.load(typed, april.rows, v => v)
+  if not job.redate(edit dimension, typed, april.effective, [april]) { panic("refused") }
+
   for version in dimension.versions("Ann") {
     Console.print("{version.key.number()} from {version.from}")
   }
@@ -65,5 +83,6 @@ stet prove --thorough
 
 expected='0 from 2026-01-01
 1 from 2026-02-01
-0 from 2026-03-01'
+0 from 2026-03-01
+2 from 2026-04-01'
 test "$(stet run src/main.stet)" = "$expected"
