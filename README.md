@@ -206,4 +206,4 @@ proved.stet states these. The proofs stop here:
 - Which failure and row a failed load or correction reports, the order of the customers in `customers()` and in a report, and that a load bands each row once.
 - Other types of ids and bands. A plain model is compared with the package on generated loads, corrections, late files, undone dates and clearings, with any dates, lookups that change or fail, and restarts between them.
 - That the compiler refuses a lookup that changes state, and that the first example and jobs that load, correct, mend and clear under `must not panic` each prove and run in a program of their own.
-- Size: a million customers and up to 1.1 million profiles, loaded three times, saved and read back. A correction of a million rows takes about a second, and so do a million corrections of one row among a million customers. Clearing a million profiles among a million customers takes less. Everything is held in memory. With tens of thousands of profiles, use `stet build`, since a development build takes longer for each one that it adds. Once a profile is cleared, that goes for saving and reading too.
+- Size: a million customers and up to 1.1 million profiles, loaded three times, saved and read back. A correction of a million rows takes about a second, and so do a million corrections of one row among a million customers. So does a late file of a million rows, and undoing a date takes about that for each million rows in its files. Clearing a million profiles among a million customers takes less than a second. Everything is held in memory. With tens of thousands of profiles, use `stet build`, since a development build takes longer for each one that it adds. Once a profile is cleared, that goes for saving and reading too.

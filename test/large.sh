@@ -12,3 +12,6 @@ timeout 120 tmp/corrections
 
 stet build bench/clearing.stet -o tmp/clearing
 timeout 120 tmp/clearing
+
+stet build bench/mending.stet -o tmp/mending
+timeout 120 tmp/mending
