@@ -66,13 +66,23 @@ start_released() {
 start_released fd05ecd
 expect_ann_gold "$old_save"
 
-start_released 0bc5517
-follow 'Taking a new release of this package'
-expect_ann_gold "$old_save"
+# The release at 6fbf109 recorded just what 0bc5517 did.
+for release in df432a0 0bc5517; do
+  start_released $release
+  follow 'Taking a new release of this package'
+  expect_ann_gold "$old_save"
+done
 
-start with_case Tier :gold 'type Tier = silver | gold'
-save=$(stet run src/main.stet)
-stet accept
-sed -i 's/silver | gold/silver | gold | platinum/' src/main.stet
-follow 'Changing your bands'
-expect_ann_gold "$save"
+# Releases a program with these bands, and then edits their declaration.
+change_bands() {
+  start "$1" Bands "$2" "$3"
+  save=$(stet run src/main.stet)
+  stet accept
+  sed -i "$4" src/main.stet
+  follow 'Changing your bands'
+  expect_ann_gold "$save"
+}
+
+change_bands last_case :gold 'type Bands = silver | gold' 's/silver | gold/& | platinum/'
+change_bands first_case :gold 'type Bands = silver | gold' 's/silver | gold/bronze | &/'
+change_bands field 'Bands { tier: "gold" }' 'data Bands { tier: Text }' 's/tier: Text/&, age: Int = 0/'
