@@ -21,6 +21,7 @@
 15. A late file's row holds from the file's date until the first later load that lists its customer, or for good if none does, whatever was corrected in those days. The file is all or nothing, changes no other day or customer, and reports exactly the days whose key changed.
 16. Where nobody has been corrected, putting in a late file and undoing a mistyped date, early or late, give each customer the bands on every day, and the `last_loaded`, that timely, rightly dated files would have.
 17. Undoing a date is all or nothing, and discards only the corrections that README.md names.
+18. A program that was released with the package at fd05ecd or later builds with no extra step. So a Dimension's fields, its claims and the code that saves and reads it can't change. For an earlier release, or a change of bands, README.md gives a step that keeps the data.
 
 ## Other rules
 - A load's row is late if its customer's `last_loaded` is a later date, even from a load that added no version, or whose change was taken back. A late row is accepted if it agrees with the history as it's been corrected, and otherwise refuses the load. There's no limit on dates, so README.md's ways to undo a load have to keep working.

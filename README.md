@@ -62,6 +62,33 @@ Earlier releases of this package kept a replaced version on record, covering no 
 
 Saved data still reads after you add a case to a band, or a field with a default to the bands. If you remove a field and two profiles become the same, even cleared ones, all of it is refused.
 
+## Once your program is released
+After `stet accept` has recorded your saved types, each build checks that it can still read what they saved. Stet can't prove that of the code that reads a Dimension, so two safe changes stop the build with `old-bytes` errors, which can take minutes to appear. Each needs one command, which converts no data. **Don't use the `:lost` word that the errors offer,** which gives your old data up.
+
+The commands below are for a record named `Warehouse` in src/main.stet, with this package added as warehouse/profiles. The errors give the words for your own names. Put each `:same` word that they ask for in one command, and no others. Then commit saved/.
+
+Nothing checks what you vouch for, so make no other change to your saved types in the same step, and try the new build on a copy of your data.
+
+### Taking a new release of this package
+If you recorded your types with the package at fd05ecd or later, there's no step. If it was at 0bc5517 or earlier, before profiles could be cleared, add the new package and run:
+
+```
+stet accept src/main.stet from_deps/warehouse_profiles/profiles.Dimension:same src/main.Warehouse:same
+```
+
+If the Dimension is in a record inside `Warehouse`, that record needs a word too.
+
+With the first word, you vouch that the package's new code reads every Dimension that its old code saved, with the same keys, and the same bands for each customer on each day. With the second, you vouch that every `Warehouse` that you saved keeps today's rules, both the package's and any of your own. The package's part is tested on saves from earlier releases. You can go back to your earlier release until you save a Dimension that has a cleared profile.
+
+### Changing your bands
+After you add a case to a band, or a field with a default to the bands, run:
+
+```
+stet accept src/main.stet from_deps/warehouse_profiles/profiles.Dimension:same
+```
+
+You vouch that each saved profile is read as the bands that it was, and that no two become the same. That's so for these two changes, and every key keeps its meaning. It may not be so if you remove or rename a field or a case. Your earlier release may not read what the new one saves.
+
 ## Correcting the past
 `correct(from, until, rows, band)` takes rows and a lookup as a load does. Its period runs from `from` up to but not including `until`, or forever if that's `none`. Each customer in it gets the bands of their row on every day of the period, whatever was loaded for those days. The period may begin before their first version.
 - With an end, their `last_loaded` becomes the later of that end and the date they had, even if no day changed.
@@ -200,6 +227,7 @@ proved.stet states these. The proofs stop here:
 - Saved data is checked against the rules above as it's read. There's no checksum, so an edit or a damaged byte that keeps those rules, such as one that changes a profile's bands, can't be noticed.
 
 ## What's only tested
+- That the steps for a released program get it building, and that it then reads its old save.
 - That JSON and bytes carry a saved Dimension unchanged, and that files that earlier releases saved still read.
 - That late files and undone dates leave the bands and the `last_loaded` that timely, rightly dated files would have, and what undoing a date discards and reports.
 - The way to undo a load, and reading saved data after the type of the bands has changed.
