@@ -157,13 +157,13 @@ A load or a correction can leave a profile that no version uses, as when a file 
 It returns a `Profile` for each one that it cleared, with its `key` and its `bands`, in the order that they were listed:
 
 ```
-_ = dimension.correct(feb_1, none, february_in_dollars, band)
+report = dimension.load_late(feb_1, february_in_dollars, files, band)
 for profile in dimension.clear_unused_profiles() {
   Console.print("delete from profiles where key = {profile.key.number()};")
 }
 ```
 
-If rows of your own carry keys, update them from the correction's report first, since a clearing only looks at versions.
+If rows of your own carry keys, update them from `report` first, since a clearing only looks at versions.
 
 The other profiles keep their keys and their order, so the numbers that are listed may have gaps. A cleared key is never given to other bands. **If a later load or correction brings a cleared profile's bands, it's listed again with its old key,** in its old place. So to find the profiles that your export lacks, go through all of `keys()`, and not just those above its highest key.
 

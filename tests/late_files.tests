@@ -91,6 +91,15 @@ test "a late row can't end at a file that never got in, if that would leave a ga
   expect archive.contents() == before
 }
 
+test "README.md's example of a clearing replaces a bad file, and keeps later ones' profiles" {
+  var archive = with_january()
+  archive.load(feb_1, [("Ann", "in cents")])
+  archive.load(mar_1, [("Ann", "platinum")])
+  _ = archive.load_late(feb_1, [("Ann", "gold")])
+  expect archive.dimension.clear_unused_profiles().map(profile => profile.bands) == ["in cents"]
+  expect archive.tiers("Ann") == [("silver", jan_1), ("gold", feb_1), ("platinum", mar_1)]
+}
+
 // A file that's marked is put in as late, even if a load would have taken it.
 test "files that come in any order end up as if they'd come on time" (drawn: List<(Drawn, Bool)>) {
   var archive = Archive {}
