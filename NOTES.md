@@ -1,7 +1,7 @@
 # Notes
 
 ## Open questions about the spec
-- What key should cleared bands get if they come back? The ticket doesn't say. They get their old one, so that README.md's way to undo a load still works after a clearing. The cost is that a cleared profile's bands stay in memory and in saved data. Should a clearing free that space too?
+- If a late file and a load that's already in share a date and a customer, which should win? The ticket ends a late row at the first later load, and that's taken to mean a later date. So the late file wins, as the later of two loads on one date does.
 
 ## Rules that must always hold
 1. Two customers with identical bands point to the same profile key.
@@ -28,14 +28,16 @@
 - A correction with an end moves `last_loaded` up to that end, even if no day changed. One with no end sets it to the first day, even if that's earlier, and adds a customer who has never been loaded.
 - A correction is refused if its end isn't after its first day, even with no rows. Next it's refused at the first row that conflicts with an earlier one, or whose customer has no version on the end's date. These refusals have a type of their own, since importers match every case of a load's `Refusal`.
 - A report's entry is as long as it can be with one old key. Entries come in the order that customers first appear in the rows, and then by date.
+- A late file numbers keys, brings back cleared profiles and orders its report as a correction does. Undoing a date does those as if its files' rows came in date order.
 - A correction's time doesn't grow with the customers that it doesn't list.
 - A customer who's listed twice in a load or a correction counts once if the bands agree. Otherwise it's refused.
 - The later load on a date wins, so running a load again can undo another load of the same date, or a correction with no end that began on it.
 - No customer is ever removed, and a customer's last version stays open. A profile outlives the last version that used it, until a clearing.
 - A clearing returns its profiles in the order that they were listed, and the rest keep their order. A cleared key finds no bands.
 - A cleared profile is listed again, with its old key and in its old place, when a load or a correction brings its bands, or when saved data has a version with its key.
+- A clearing needn't free space. The bands of a cleared profile stay in memory and in saved data.
 - `Saved` can't gain a field, since importers build it and take it apart. So a cleared profile is saved in `profiles`, under an id whose number is its key's plus 2^32. Earlier releases refuse such data.
 - Profiles are compared by their bands alone. So a lookup whose thresholds change moves a customer at their next load, and leaves old versions as they were.
 - Key numbers count up from 0, in the order that combinations first come in a load or a correction. One that fails uses none up. Saved data whose keys are out of order, or that lacks the bands of a key that was given out, is refused.
 - Saved data is checked before any version is dropped. So a version that covers no day still needs a key that resolves and differs from its neighbours', and a date no later than `last_loaded`.
-- Every row is banded once, before any is checked. So a lookup's failure is reported ahead of any refusal.
+- Every row is banded once, before any is checked. So a lookup's failure is reported ahead of any refusal. In undoing a date, a missing file is reported ahead of a conflict.
