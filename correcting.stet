@@ -112,6 +112,7 @@ fn Dimension.relink_all(
         or @histories.get(customer) == (old @histories).get(customer)
     }
 
+    // No profile is listed for anything but these rows.
     invariant @table.lists_only(old @table, wanted)
     invariant @is_reported(old self, report)
 
