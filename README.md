@@ -60,7 +60,7 @@ A key belongs to the Dimension that gave it out. To keep keys from one run to th
 
 Earlier releases of this package kept a replaced version on record, covering no day. Their saved data still reads. Those versions are dropped as it's read, and neighbours that are left with the same key are joined.
 
-Saved data still reads after you add a case to a band, or a field with a default to the bands. If you remove a field and two profiles become the same, even cleared ones, all of it is refused.
+Saved data still reads after you add a case to a band, or a field with a default to the bands, though a released program then needs the step below. If you remove a field and two profiles become the same, even cleared ones, all of it is refused.
 
 ## Once your program is released
 After `stet accept` has recorded your saved types, each build checks that it can still read what they saved. Stet can't prove that of the code that reads a Dimension, so two safe changes stop the build with `old-bytes` errors, which can take minutes to appear. Each needs one command, which converts no data. **Don't use the `:lost` word that the errors offer,** which gives your old data up.
@@ -111,7 +111,7 @@ report = dimension.load_late(feb_1, february, files, band)
 
 Each row holds from the file's date until the first later file that lists its customer, or for good if none does. **It overrules any correction within those days,** and any load of its own date. Other days and other customers stay as they are, and a new customer is added. If nobody's been corrected, everyone ends up with the bands and the `last_loaded` that they'd have if the file had come on time.
 
-`files` needs every later file that's in, including late ones, and none that's still to go in. **If you leave one out, the late rows overrule it.** Their order doesn't matter, and those of the same date or earlier are ignored, so you can pass all that you have. Only their dates and customers are read.
+`files` needs every later file that's in, including late ones, and none that's still to go in. **If you leave one out, the late rows overrule it.** Their order doesn't matter, and those of the same date or earlier are ignored, so you needn't pick out the later ones. Only their dates and customers are read.
 
 It's one correction in which each customer has their own end, so it's all or nothing, and reports and moves `last_loaded` in the same way. It fails with your lookup's own failure, with `:conflicting(row)`, or with `:nothing_follows(row, until)` if a row would end at a file that can't be in, since its customer has no version on that date.
 
@@ -227,7 +227,7 @@ proved.stet states these. The proofs stop here:
 - Saved data is checked against the rules above as it's read. There's no checksum, so an edit or a damaged byte that keeps those rules, such as one that changes a profile's bands, can't be noticed.
 
 ## What's only tested
-- That the steps for a released program get it building, and that it then reads its old save.
+- That the steps for a released program get it building, and that it then reads its old save. slow/upgrading.sh, which is run by hand, tries the one for changing your bands.
 - That JSON and bytes carry a saved Dimension unchanged, and that files that earlier releases saved still read.
 - That late files and undone dates leave the bands and the `last_loaded` that timely, rightly dated files would have, and what undoing a date discards and reports.
 - The way to undo a load, and reading saved data after the type of the bands has changed.

@@ -1,88 +1,13 @@
 #!/bin/sh
-# Takes released programs through README.md's steps, and has each read its old save.
-#
-# test/released/ has what `stet accept` wrote in saved/ for the program below, with the package at
-# the commit that each folder is named for.
+# Gives this package to programs that were released with its last two releases.
 set -eu
-
-package=$PWD
-scratch=$(mktemp -d)
-trap 'rm -rf "$scratch"' EXIT
-
-# Starts a program in a folder of this name. It's given the type of its bands, Ann's bands, and any
-# declaration that they need.
-start() {
-  stet new "$scratch/$1" tool empty
-  cd "$scratch/$1"
-  rm src/*
-  cat > src/main.stet <<END
-import bytes { Bytes }
-import codec
-import time { Date }
-import warehouse/profiles { Dimension, Row }
-
-$4
-data Warehouse is Bytes { dimension: Dimension<Text, $2> }
-
-// With no argument, this prints a save in hex. Given one, it prints Ann's key and whether she's gold.
-fn main() {
-  gold: $2 = $3
-  if Env.args() is [hex] {
-    file = codec.from_hex(hex) else panic("it's hex")
-    warehouse = bytes.try_decode<Warehouse>(file) else panic("the save was refused")
-    key = warehouse.dimension.current_key("Ann") else panic("Ann is missing")
-    Console.print("{key.number()} {warehouse.dimension.bands_of(key) == gold}")
-    return
-  }
-
-  var dimension = Dimension<Text, $2>.new()
-  rows = [Row<Text, $2> { customer: "Ann", values: gold }]
-  dimension.load(Date { year: 2026, month: 1, day: 1 }, rows, v => v)
-  Console.print(codec.hex(bytes.encode(Warehouse { dimension })))
-}
-END
-  stet add "$package" warehouse/profiles
-}
-
-# Runs any `stet accept` that README.md gives under this heading.
-follow() {
-  sed -n "/^### $1\$/,/^#/p" "$package/README.md" | sed -n '/^stet accept /p' | sh -e
-}
-
-expect_ann_gold() {
-  test "$(stet run src/main.stet -- "$1")" = "0 true"
-}
-
-# Each of those releases saved these bytes.
-old_save=81e80d82fd734d8462616262000044676f6c6460a103a40e1d4a1a9843416e6e19e64fa103b815fa9b79a019e64fe0620000
-
-start_released() {
-  start "$1" Text '"gold"' ''
-  cp -R "$package/test/released/$1" saved
-}
+. test/released/helpers.sh
 
 # If this one fails, the code that saves or reads a Dimension has changed, and every program that
 # has been released would stop building.
 start_released fd05ecd
 expect_ann_gold "$old_save"
 
-# The release at 6fbf109 recorded just what 0bc5517 did.
-for release in df432a0 0bc5517; do
-  start_released $release
-  follow 'Taking a new release of this package'
-  expect_ann_gold "$old_save"
-done
-
-# Releases a program with these bands, and then edits their declaration.
-change_bands() {
-  start "$1" Bands "$2" "$3"
-  save=$(stet run src/main.stet)
-  stet accept
-  sed -i "$4" src/main.stet
-  follow 'Changing your bands'
-  expect_ann_gold "$save"
-}
-
-change_bands last_case :gold 'type Bands = silver | gold' 's/silver | gold/& | platinum/'
-change_bands first_case :gold 'type Bands = silver | gold' 's/silver | gold/bronze | &/'
-change_bands field 'Bands { tier: "gold" }' 'data Bands { tier: Text }' 's/tier: Text/&, age: Int = 0/'
+start_released 0bc5517
+follow 'Taking a new release of this package'
+expect_ann_gold "$old_save"
