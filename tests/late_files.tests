@@ -1,7 +1,7 @@
 // Putting in a file after later ones.
 
 import profiles { File }
-import ./archive {
+import ../helpers {
   Archive, Drawn, NoTier, apr_1, band, feb_1, feb_10, jan_1, jan_10, mar_1, may_1, rows_of,
   with_january,
 }

@@ -2,7 +2,7 @@
 
 import profiles { File, RedatingRefusal }
 import time { Date }
-import ./archive {
+import ../helpers {
   Archive, Drawn, NoTier, apr_1, feb_1, feb_10, jan_1, jan_10, mar_1, may_1, rows_of, with_january,
 }
 
