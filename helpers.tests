@@ -1,17 +1,24 @@
 // The helpers that tests share. To write a new test, start from an Archive, such as
 // `with_january()`.
 
+import bytes { Bytes }
 import json { Json }
 import time { Date }
 import ./profiles { Dimension, File, KeyChange, Row }
 
 pub const jan_1 = Date { year: 2026, month: 1, day: 1 }
 pub const jan_10 = Date { ..jan_1, day: 10 }
+pub const jan_15 = Date { ..jan_1, day: 15 }
+pub const jan_31 = Date { ..jan_1, day: 31 }
 pub const feb_1 = Date { ..jan_1, month: 2 }
 pub const feb_10 = Date { ..feb_1, day: 10 }
+pub const feb_15 = Date { ..feb_1, day: 15 }
 pub const mar_1 = Date { ..jan_1, month: 3 }
 pub const apr_1 = Date { ..jan_1, month: 4 }
+pub const apr_15 = Date { ..apr_1, day: 15 }
 pub const may_1 = Date { ..jan_1, month: 5 }
+pub const in_2016 = Date { ..feb_1, year: 2016 }
+pub const in_2062 = Date { ..feb_1, year: 2062 }
 
 pub fn march(day: Int) -> Date { Date.of(2026, 3, day) else panic("March has 31 days") }
 
@@ -22,7 +29,7 @@ pub data Archive {
 }
 
 pub data NoTier {}
-data Warehouse is Json { dimension: Dimension<Text, Text> }
+pub data Warehouse is Json, Bytes { dimension: Dimension<Text, Text> }
 
 // The customer, first day, end, old key and new key of an entry in a report.
 pub type Entry = (Text, Date, Date?, u64?, u64)
@@ -65,6 +72,13 @@ pub fn with_january() -> Archive {
   archive
 }
 
+// Ann alone is loaded with each of these tiers in turn.
+pub fn with_ann(loads: [(Date, Str)]) -> Archive {
+  var archive = Archive {}
+  for (date, tier) in loads { archive.load(date, [("Ann", tier)]) }
+  archive
+}
+
 // Returns whether the rows were accepted.
 pub fn Archive.try_load(edit self, effective: Date, rows: [Row<Text, Text>]) -> Bool {
   @dimension.load(effective, rows, band) catch _ { return false }
@@ -72,7 +86,7 @@ pub fn Archive.try_load(edit self, effective: Date, rows: [Row<Text, Text>]) -> 
 }
 
 pub fn Archive.load(edit self, effective: Date, rows: [(Str, Str)]) {
-  expect @try_load(effective, rows_of(rows))
+  @dimension.load(effective, rows_of(rows), band)
   @files.push(File { effective, rows: rows_of(rows) })
 }
 
@@ -89,8 +103,8 @@ pub fn Archive.redate(edit self, typed: Date, right: Date) -> (List<Entry>, List
   (entries(report.changes), report.starts_later)
 }
 
-pub fn Archive.correct(edit self, from: Date, until: Date?, rows: [(Str, Str)]) {
-  _ = @dimension.correct(from, until, rows_of(rows), band)
+pub fn Archive.correct(edit self, from: Date, until: Date?, rows: [(Str, Str)]) -> List<Entry> {
+  entries(@dimension.correct(from, until, rows_of(rows), band))
 }
 
 pub fn Archive.load_late(edit self, effective: Date, rows: [(Str, Str)]) -> List<Entry> {
@@ -99,12 +113,38 @@ pub fn Archive.load_late(edit self, effective: Date, rows: [(Str, Str)]) -> List
   entries(report)
 }
 
+// Saves the Dimension in JSON or in bytes, and carries on with what's read back.
+pub fn Archive.restart(edit self, is_json: Bool) {
+  warehouse = Warehouse { dimension: @dimension }
+  read_back = if is_json {
+    json.try_decode<Warehouse>(json.encode(warehouse))
+  } else {
+    bytes.try_decode<Warehouse>(bytes.encode(warehouse))
+  }
+
+  @dimension = (read_back else panic("it reads back")).dimension
+}
+
+// Returns the key and the tier of each profile that's listed.
+pub fn Archive.listed(self) -> List<(u64, Text)> {
+  @dimension.keys().map(key => {
+    (key.number(), copy @dimension.bands_of(key) else panic("a listed key resolves"))
+  })
+}
+
+// Returns the key, first day and end of each of a customer's versions.
+pub fn Archive.links(self, customer: Str) -> List<(u64, Date, Date?)> {
+  @dimension.versions(customer).map(version => (version.key.number(), version.from, version.until))
+}
+
 // Returns each of a customer's tiers with its first day. It lasts until the next, or is open.
 pub fn Archive.tiers(self, customer: Str) -> List<(Text, Date)> {
   @dimension.versions(customer).map(version => {
     (copy @dimension.bands_of(version.key) else panic("it resolves"), version.from)
   })
 }
+
+pub fn Archive.last_loaded(self, customer: Str) -> Date? { @dimension.last_loaded(customer) }
 
 // Compares every customer with what plain loads of the files give, in the order of their dates.
 pub fn Archive.expect_as_if_on_time(self) {
@@ -116,7 +156,7 @@ pub fn Archive.expect_as_if_on_time(self) {
   expect @dimension.customers().sorted() == timely.dimension.customers().sorted()
   for customer in @dimension.customers() {
     expect @tiers(customer) == timely.tiers(customer)
-    expect @dimension.last_loaded(customer) == timely.dimension.last_loaded(customer)
+    expect @last_loaded(customer) == timely.last_loaded(customer)
   }
 }
 

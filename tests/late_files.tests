@@ -9,7 +9,7 @@ import ../helpers {
 test "a late row holds for good if no later file lists its customer, whatever was corrected" {
   var archive = with_january()
   archive.load(mar_1, [("Ann", "silver")])
-  archive.correct(jan_10, feb_10, [("Bo", "bronze")])
+  _ = archive.correct(jan_10, feb_10, [("Bo", "bronze")])
 
   (silver, bronze, gold) = (u64(0), u64(1), u64(2))
   expect archive.load_late(feb_1, [("Ann", "gold"), ("Bo", "gold")]) == [
@@ -25,7 +25,7 @@ test "a late row holds for good if no later file lists its customer, whatever wa
 test "a correction that changed no day doesn't end a late row either" {
   var archive = with_january()
   archive.load(mar_1, [("Ann", "silver")])
-  archive.correct(jan_1, feb_10, [("Bo", "silver")])
+  _ = archive.correct(jan_1, feb_10, [("Bo", "silver")])
   _ = archive.load_late(feb_1, [("Ann", "gold"), ("Bo", "gold")])
   expect archive.tiers("Bo") == [("silver", jan_1), ("gold", feb_1)]
 }
@@ -55,14 +55,14 @@ test "a late file leaves later months right, even one that had two loads" {
   _ = archive.load_late(feb_1, [("Ann", "gold")])
   expect archive.tiers("Ann") == [("silver", jan_1), ("gold", feb_1), ("platinum", mar_1)]
   expect archive.tiers("Bo") == [("silver", jan_1), ("bronze", mar_1)]
-  expect archive.dimension.last_loaded("Ann") == apr_1
-  expect archive.dimension.last_loaded("Bo") == apr_1
+  expect archive.last_loaded("Ann") == apr_1
+  expect archive.last_loaded("Bo") == apr_1
 }
 
 test "a late file leaves a correction alone if it doesn't list that customer" {
   var archive = with_january()
   archive.load(mar_1, [("Ann", "silver"), ("Bo", "gold")])
-  archive.correct(mar_1, none, [("Bo", "bronze")])
+  _ = archive.correct(mar_1, none, [("Bo", "bronze")])
   expect archive.load_late(feb_1, [("Ann", "gold")]) == [("Ann", feb_1, mar_1, 0, 1)]
   expect archive.tiers("Bo") == [("silver", jan_1), ("bronze", mar_1)]
 }

@@ -3,11 +3,9 @@
 import profiles { File, RedatingRefusal }
 import time { Date }
 import ../helpers {
-  Archive, Drawn, NoTier, apr_1, feb_1, feb_10, jan_1, jan_10, mar_1, may_1, rows_of, with_january,
+  Archive, Drawn, NoTier, apr_1, feb_1, feb_10, in_2016, in_2062, jan_1, jan_10, mar_1, may_1,
+  rows_of, with_january,
 }
-
-const in_2016 = Date { ..feb_1, year: 2016 }
-const in_2062 = Date { ..feb_1, year: 2062 }
 
 // February's file went in as 2062, so March's was refused. April's was accepted.
 fn with_march_refused() -> Archive {
@@ -30,8 +28,8 @@ test "undoing a date gets a refused file in, even if a later one was accepted" {
 
   expect archive.tiers("Ann") == [("silver", jan_1), ("gold", feb_1), ("platinum", mar_1)]
   expect archive.tiers("Bo") == [("silver", jan_1), ("gold", mar_1), ("bronze", apr_1)]
-  expect archive.dimension.last_loaded("Ann") == mar_1
-  expect archive.dimension.last_loaded("Bo") == apr_1
+  expect archive.last_loaded("Ann") == mar_1
+  expect archive.last_loaded("Bo") == apr_1
   archive.load(may_1, [("Ann", "silver"), ("Bo", "silver")])
 }
 
@@ -52,9 +50,9 @@ test "a customer who was new in a file that was dated too early loses the days b
 
 test "undoing a date discards a customer's corrections only from their first file on" {
   var archive = with_march_refused()
-  archive.correct(jan_10, none, [("Cy", "gold")])
-  archive.correct(jan_10, feb_10, [("Ann", "bronze"), ("Bo", "bronze")])
-  archive.correct(may_1, none, [("Bo", "platinum"), ("Cy", "platinum")])
+  _ = archive.correct(jan_10, none, [("Cy", "gold")])
+  _ = archive.correct(jan_10, feb_10, [("Ann", "bronze"), ("Bo", "bronze")])
+  _ = archive.correct(may_1, none, [("Bo", "platinum"), ("Cy", "platinum")])
 
   _ = archive.redate(in_2062, feb_1)
   expect archive.tiers("Ann")
