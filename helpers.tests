@@ -4,7 +4,7 @@
 import bytes { Bytes }
 import json { Json }
 import time { Date }
-import ./profiles { Dimension, File, KeyChange, Row }
+import ./profiles { Dimension, File, KeyChange, ProfileKey, Row, SavedCustomer }
 
 pub const jan_1 = Date { year: 2026, month: 1, day: 1 }
 pub const jan_10 = Date { ..jan_1, day: 10 }
@@ -113,6 +113,11 @@ pub fn Archive.load_late(edit self, effective: Date, rows: [(Str, Str)]) -> List
   entries(report)
 }
 
+// Returns the key and the tier of each profile that was cleared.
+pub fn Archive.clear(edit self) -> List<(u64, Text)> {
+  @dimension.clear_unused_profiles().map(profile => (profile.key.number(), profile.bands))
+}
+
 // Saves the Dimension in JSON or in bytes, and carries on with what's read back.
 pub fn Archive.restart(edit self, is_json: Bool) {
   warehouse = Warehouse { dimension: @dimension }
@@ -160,5 +165,16 @@ pub fn Archive.expect_as_if_on_time(self) {
   }
 }
 
-// A Dimension has no `==`, so this gives all that one holds.
-pub fn Archive.contents(self) -> Text { json.encode(Warehouse { dimension: @dimension }) }
+// All that a Dimension holds, in a form that has `==`. A cleared profile's id isn't its key.
+pub data Contents<Bands> {
+  ids: List<ProfileKey<Bands>>,
+  bands: List<Bands>,
+  customers: List<SavedCustomer<Text, Bands>>,
+}
+
+pub fn contents<Bands: Key + Copy + Owned>(dimension: Dimension<Text, Bands>) -> Contents<Bands> {
+  saved = dimension.stand_in()
+  Contents { ids: saved.profiles.ids(), bands: saved.profiles.values, customers: saved.customers }
+}
+
+pub fn Archive.contents(self) -> Contents<Text> { contents(@dimension) }

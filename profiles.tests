@@ -1,4 +1,4 @@
-import ./helpers { march }
+import ./helpers { contents, march }
 
 type Tier = basic | gold
 data Values { age: Int, income: Int, tier: Tier }
@@ -27,11 +27,6 @@ fn with_ann_on(date: Date) -> Dimension<Text, Bands> {
 
 fn spans(dimension: Dimension<Text, Bands>, customer: Str) -> List<(Date, Date?)> {
   dimension.versions(customer).map(version => (version.from, version.until))
-}
-
-// A Dimension has no `==`, so this lists all that one holds.
-fn contents(dimension: Dimension<Text, Bands>) -> (List<Bands>, Map<Text, History<Bands>>) {
-  (dimension.keys().filter_map(key => copy dimension.bands_of(key)), dimension.histories)
 }
 
 test "customers with the same bands share a key, within a load and across loads" {

@@ -1,12 +1,10 @@
 // Earlier releases kept a version that was replaced on its first day, and users have their files.
 
-import bytes { Bytes }
+import bytes
 import codec
-import json { Json }
+import json
 import profiles { Dimension, ProfileKey, Row, Saved, SavedCustomer, Version }
-import ../helpers { march }
-
-data Warehouse is Json, Bytes { dimension: Dimension<Text, Text> }
+import ../helpers { Warehouse, march }
 
 // Such a release saved these after loading Ann as silver and then gold on 1 January, silver and
 // then gold on 1 February, and platinum on 1 March.

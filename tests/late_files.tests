@@ -96,7 +96,7 @@ test "README.md's example of a clearing replaces a bad file, and keeps later one
   archive.load(feb_1, [("Ann", "in cents")])
   archive.load(mar_1, [("Ann", "platinum")])
   _ = archive.load_late(feb_1, [("Ann", "gold")])
-  expect archive.dimension.clear_unused_profiles().map(profile => profile.bands) == ["in cents"]
+  expect archive.clear() == [(1, "in cents")]
   expect archive.tiers("Ann") == [("silver", jan_1), ("gold", feb_1), ("platinum", mar_1)]
 }
 
