@@ -79,6 +79,25 @@ pub fn with_ann(loads: [(Date, Str)]) -> Archive {
   archive
 }
 
+// Bo and Di miss March, Cy and Di are new in February, and Ed misses February.
+const january_rows: List<(Str, Str)> = [("Ann", "silver"), ("Bo", "silver"), ("Ed", "silver")]
+
+pub const february_rows: List<(Str, Str)> = [
+  ("Ann", "gold"),
+  ("Bo", "gold"),
+  ("Cy", "gold"),
+  ("Di", "gold"),
+]
+
+pub const march_rows: List<(Str, Str)> = [("Ann", "silver"), ("Cy", "platinum"), ("Ed", "gold")]
+
+pub fn without_february() -> Archive {
+  var archive = Archive {}
+  archive.load(jan_1, january_rows)
+  archive.load(mar_1, march_rows)
+  archive
+}
+
 // Returns whether the rows were accepted.
 pub fn Archive.try_load(edit self, effective: Date, rows: [Row<Text, Text>]) -> Bool {
   @dimension.load(effective, rows, band) catch _ { return false }

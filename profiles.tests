@@ -83,7 +83,7 @@ test "the later of two loads on one date wins" {
   expect dimension.bands_on("ann", march(1))?.tier == :gold
 }
 
-test "a load that's run again undoes a correction of its date, or is refused after a later load" {
+test "a load that's run again undoes another load of its date, or is refused after a later load" {
   var dimension = with_ann_on(march(1))
   dimension.load(march(1), [row("ann", tier: :gold)], band)
 

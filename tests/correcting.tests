@@ -2,8 +2,8 @@
 
 import profiles { CorrectionRefusal, File, Refusal }
 import ../helpers {
-  Archive, NoTier, apr_1, apr_15, feb_1, feb_15, in_2062, jan_1, jan_15, jan_31, mar_1, rows_of,
-  with_ann,
+  NoTier, apr_1, apr_15, feb_1, feb_15, february_rows, in_2062, jan_1, jan_15, jan_31, mar_1,
+  march_rows, rows_of, with_ann, without_february,
 }
 
 test "a correction puts other bands between two loads, and changes nothing the second time" {
@@ -43,7 +43,7 @@ test "a correction across several versions cuts, drops and joins them, and is sa
   expect archive.listed() == [(0, "silver"), (1, "gold"), (2, "platinum")]
 }
 
-test "a correction with no end undoes a mistyped date" {
+test "a correction with no end discards its customers' later days, so earlier loads get in again" {
   var archive = with_ann([(jan_1, "silver")])
   archive.load(in_2062, [("Ann", "gold"), ("Bo", "platinum")])
   archive.load(mar_1, [("Cy", "silver")])
@@ -102,30 +102,12 @@ test "an end moves the last loaded date on, even if no day changed" {
   expect archive.links("Ann") == [(0, jan_1, none)] and archive.last_loaded("Ann") == mar_1
 }
 
-// Bo and Di miss March, Cy and Di are new in February, and Ed misses February.
-const january: List<(Str, Str)> = [("Ann", "silver"), ("Bo", "silver"), ("Ed", "silver")]
-const february: List<(Str, Str)> = [("Ann", "gold"), ("Bo", "gold"), ("Cy", "gold"), ("Di", "gold")]
-const march: List<(Str, Str)> = [("Ann", "silver"), ("Cy", "platinum"), ("Ed", "gold")]
-
-fn without_february() -> Archive {
-  var archive = Archive {}
-  archive.load(jan_1, january)
-  archive.load(mar_1, march)
-  archive
-}
-
-test "README.md's way to put in a late file is as good as loading it on time" {
-  var archive = without_february()
-  expect archive.load_late(feb_1, february).map(entry => entry.0) == ["Ann", "Bo", "Cy", "Di"]
-  archive.expect_as_if_on_time()
-}
-
 test "after a correction with no end, the load that it discarded can be run again" {
   var archive = without_february()
-  archive.files.push(File { effective: feb_1, rows: rows_of(february) })
-  if each(true, false) { expect archive.try_load(in_2062, rows_of(february)) }
-  _ = archive.correct(feb_1, none, february)
-  archive.load(mar_1, march)
+  archive.files.push(File { effective: feb_1, rows: rows_of(february_rows) })
+  if each(true, false) { expect archive.try_load(in_2062, rows_of(february_rows)) }
+  _ = archive.correct(feb_1, none, february_rows)
+  archive.load(mar_1, march_rows)
   archive.expect_as_if_on_time()
 }
 

@@ -2,8 +2,14 @@
 
 import profiles { File }
 import ../helpers {
-  Archive, Drawn, NoTier, apr_1, band, feb_1, feb_10, jan_1, jan_10, mar_1, may_1, rows_of,
-  with_january,
+  Archive, Drawn, NoTier, apr_1, band, feb_1, feb_10, february_rows, jan_1, jan_10, mar_1, may_1,
+  rows_of, with_january, without_february,
+}
+
+test "putting in a late file is as good as loading it on time" {
+  var archive = without_february()
+  expect archive.load_late(feb_1, february_rows).map(entry => entry.0) == ["Ann", "Bo", "Cy", "Di"]
+  archive.expect_as_if_on_time()
 }
 
 test "a late row holds for good if no later file lists its customer, whatever was corrected" {
