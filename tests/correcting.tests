@@ -1,9 +1,10 @@
 // Corrections of the past.
 
 import profiles { CorrectionRefusal, File, Refusal }
+import time { Date }
 import ../helpers {
   NoTier, apr_1, apr_15, feb_1, feb_15, february_rows, in_2062, jan_1, jan_15, jan_31, mar_1,
-  march_rows, rows_of, with_ann, without_february,
+  march_rows, rows_of, with_ann, with_january, without_february,
 }
 
 test "a correction puts other bands between two loads, and changes nothing the second time" {
@@ -100,6 +101,17 @@ test "an end moves the last loaded date on, even if no day changed" {
   var archive = with_ann([(jan_1, "silver")])
   expect archive.correct(feb_1, mar_1, [("Ann", "silver")]).is_empty()
   expect archive.links("Ann") == [(0, jan_1, none)] and archive.last_loaded("Ann") == mar_1
+}
+
+test "an end of 9999-12-31 makes changes late, until a correction with no end" {
+  var archive = with_january()
+  last_day = Date { year: 9999, month: 12, day: 31 }
+  _ = archive.correct(feb_1, last_day, [("Ann", "gold")])
+  rows = [("Bo", "gold"), ("Ann", "platinum")]
+  expect archive.load(mar_1, rows) fails Refusal.late(1, last_day)
+
+  expect archive.correct(feb_1, none, [("Ann", "gold")]) == [("Ann", last_day, none, 0, 1)]
+  archive.load(mar_1, rows)
 }
 
 test "after a correction with no end, the load that it discarded can be run again" {

@@ -106,6 +106,44 @@ test "README.md's example of a clearing replaces a bad file, and keeps later one
   expect archive.tiers("Ann") == [("silver", jan_1), ("gold", feb_1), ("platinum", mar_1)]
 }
 
+test "a late file wins over a load of its own date, for just the customers that it lists" {
+  var archive = with_january()
+  archive.load(feb_1, [("Ann", "gold"), ("Bo", "gold")])
+  archive.load(mar_1, [("Ann", "silver")])
+  expect archive.load_late(feb_1, [("Ann", "platinum")]) == [("Ann", feb_1, mar_1, 1, 2)]
+  expect archive.tiers("Ann") == [("silver", jan_1), ("platinum", feb_1), ("silver", mar_1)]
+  expect archive.tiers("Bo") == [("silver", jan_1), ("gold", feb_1)]
+}
+
+test "a late file may come before its customers' first versions" {
+  var archive = Archive {}
+  archive.load(mar_1, [("Ann", "gold"), ("Bo", "gold")])
+  expect archive.load_late(feb_1, [("Ann", "gold"), ("Bo", "silver")])
+    == [("Ann", feb_1, mar_1, none, 0), ("Bo", feb_1, mar_1, none, 1)]
+  expect archive.tiers("Ann") == [("gold", feb_1)]
+  expect archive.tiers("Bo") == [("silver", feb_1), ("gold", mar_1)]
+  expect archive.last_loaded("Ann") == mar_1 and archive.last_loaded("Bo") == mar_1
+}
+
+test "a late file overrules a later one that's left out" {
+  var archive = with_january()
+  archive.load(mar_1, [("Ann", "platinum")])
+  _ = archive.files.pop()
+  expect archive.load_late(feb_1, [("Ann", "gold")])
+    == [("Ann", feb_1, mar_1, 0, 2), ("Ann", mar_1, none, 1, 2)]
+  expect archive.tiers("Ann") == [("silver", jan_1), ("gold", feb_1)]
+  expect archive.last_loaded("Ann") == feb_1
+}
+
+test "a late file brings a cleared profile back with its old key" {
+  var archive = with_january()
+  for tier in ["gold", "silver"] { archive.load(mar_1, [("Ann", tier)]) }
+  expect archive.clear() == [(1, "gold")]
+
+  expect archive.load_late(feb_1, [("Bo", "gold")]) == [("Bo", feb_1, none, 0, 1)]
+  expect archive.listed() == [(0, "silver"), (1, "gold")] and archive.clear().is_empty()
+}
+
 // A file that's marked is put in as late, even if a load would have taken it.
 test "files that come in any order end up as if they'd come on time" (drawn: List<(Drawn, Bool)>) {
   var archive = Archive {}

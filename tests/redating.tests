@@ -3,8 +3,8 @@
 import profiles { File, RedatingRefusal }
 import time { Date }
 import ../helpers {
-  Archive, Drawn, NoTier, apr_1, feb_1, feb_10, in_2016, in_2062, jan_1, jan_10, mar_1, may_1,
-  rows_of, with_january,
+  Archive, Drawn, NoTier, apr_1, feb_1, feb_10, in_2016, in_2062, jan_1, jan_10, jan_15, mar_1,
+  may_1, rows_of, with_january,
 }
 
 // February's file went in as 2062, so March's was refused. April's was accepted.
@@ -65,6 +65,28 @@ test "undoing a date discards a customer's corrections only from their first fil
     ("bronze", apr_1),
   ]
   expect archive.tiers("Cy") == [("gold", jan_10), ("platinum", may_1)]
+}
+
+test "after a date that was too early, the bands of the day before last until the first file" {
+  var archive = with_january()
+  jan_20 = Date { ..jan_1, day: 20 }
+  expect archive.load_as(jan_15, feb_1, [("Ann", "gold")])
+  _ = archive.correct(jan_10, jan_20, [("Ann", "bronze")])
+  expect archive.redate(jan_15, feb_1) == ([("Ann", jan_20, feb_1, 1, 2)], [])
+  expect archive.tiers("Ann") == [("silver", jan_1), ("bronze", jan_10), ("gold", feb_1)]
+}
+
+test "the later of two files on the right date wins, and undoing it again only lists a profile" {
+  var archive = with_january()
+  expect archive.load_as(in_2062, feb_1, [("Ann", "gold")])
+  expect not archive.load_as(feb_1, feb_1, [("Ann", "platinum")])
+  _ = archive.redate(in_2062, feb_1)
+  expect archive.links("Ann") == [(0, jan_1, feb_1), (2, feb_1, none)]
+  expect archive.clear() == [(1, "gold")]
+
+  expect archive.redate(in_2062, feb_1) == ([], [])
+  expect archive.links("Ann") == [(0, jan_1, feb_1), (2, feb_1, none)]
+  expect archive.listed() == [(0, "silver"), (1, "gold"), (2, "platinum")]
 }
 
 test "a lookup's failure comes before a missing file, then a conflict, and none changes anything" {
