@@ -62,18 +62,17 @@ fn Dimension.check_correction(self, ends: Ends<Customer>, rows: [Row<Customer, B
     fails CorrectionRefusal {
   claim succeeds == @accepts_correction(ends, rows)
 
-  var seen = Map<Customer, Bands>()
-  for position, row in rows {
-    invariant every earlier in rows[..position] { seen.get(earlier.customer) == earlier.values }
-    invariant every customer, bands in seen {
-      rows[..position].has(Row { customer, values: bands })
-    }
-
-    if seen.get_or_insert(row.customer, row.values) != row.values { fail :conflicting(position) }
-    if ends.of(row.customer) is some(end) and @key_on(row.customer, end) is none {
-      fail :nothing_follows(position, end)
-    }
-  }
+  check_rows(
+    rows,
+    position => CorrectionRefusal.conflicting(position),
+    (position, row) => {
+      if ends.of(row.customer) is some(end) and @key_on(row.customer, end) is none {
+        CorrectionRefusal.nothing_follows(position, end)
+      } else {
+        none
+      }
+    },
+  )
 }
 
 fn Dimension.relink_all(
@@ -171,7 +170,7 @@ spec fn Dimension.accepts_correction(
   rows: [Row<Customer, Bands>],
 ) -> Bool {
   every row in rows {
-    (every other in rows { other.customer != row.customer or other.values == row.values })
+    agrees_with(rows, row)
       and (ends.of(row.customer) is not some(end) or @key_on(row.customer, end) is not none)
   }
 }

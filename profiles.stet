@@ -3,7 +3,7 @@
 
 pub module
 
-part clearing, correcting, late_files, redating, saving
+part clearing, conflicts, correcting, late_files, redating, saving
 
 import idmap
 import time { Date }
@@ -74,21 +74,17 @@ pub fn Dimension.load<Customer, Bands, Values, E>(
 fn Dimension.check(self, effective: Date, rows: [Row<Customer, Bands>]) fails Refusal {
   claim succeeds == @accepts(effective, rows)
 
-  var seen = Map<Customer, Bands>()
-  for position, row in rows {
-    invariant @accepts(effective, rows[..position])
-    invariant every earlier in rows[..position] { seen.get(earlier.customer) == earlier.values }
-    invariant every customer, bands in seen {
-      rows[..position].has(Row { customer, values: bands })
-    }
-
-    if seen.get_or_insert(row.customer, row.values) != row.values { fail :conflicting(position) }
-    if @last_loaded(row.customer) is some(last_loaded)
-        and effective < last_loaded
-        and @bands_on(row.customer, effective) != row.values {
-      fail :late(position, last_loaded)
-    }
-  }
+  check_rows(
+    rows,
+    position => Refusal.conflicting(position),
+    (position, row) => {
+      if @is_late(row.customer, effective) and @bands_on(row.customer, effective) != row.values {
+        Refusal.late(position, try @last_loaded(row.customer))
+      } else {
+        none
+      }
+    },
+  )
 }
 
 fn Dimension.link_all(edit self, effective: Date, rows: [Row<Customer, Bands>]) {
@@ -207,8 +203,9 @@ internal spec fn with_profiles<Bands: Exact + Equal>(
 // Whether the rows agree with each other, and each one that's late agrees with the history.
 spec fn Dimension.accepts(self, effective: Date, rows: [Row<Customer, Bands>]) -> Bool {
   every row in rows {
-    (every other in rows { other.customer != row.customer or other.values == row.values })
-      and (not @is_late(row.customer, effective)
+    agrees_with(rows, row)
+      and (@last_loaded(row.customer) is not some(last_loaded)
+        or last_loaded <= effective
         or @bands_on(row.customer, effective) == row.values)
   }
 }

@@ -56,32 +56,12 @@ pub fn Dimension.redate<Customer, Bands, Values, E>(
 
   if not files.any(file => file.effective == right) { fail RedatingRefusal.no_file(right) }
   for position, file in banded {
-    if first_conflict(file.rows) is some(row) { fail RedatingRefusal.conflicting(position, row) }
+    check_rows(file.rows, row => RedatingRefusal.conflicting(position, row), (_, _) => none)
   }
 
   banded.sort_by(file => file.effective)
   earlier = @replay(banded, start, right)
   @differences_from(earlier)
-}
-
-fn first_conflict<Customer: Key + Copy + Owned, Bands: Key + Copy + Owned>(
-  rows: [Row<Customer, Bands>],
-) -> Int? {
-  claim (result is none) == every row in rows {
-    every other in rows { other.customer != row.customer or other.values == row.values }
-  }
-
-  var seen = Map<Customer, Bands>()
-  for position, row in rows {
-    invariant every earlier in rows[..position] { seen.get(earlier.customer) == earlier.values }
-    invariant every customer, bands in seen {
-      rows[..position].has(Row { customer, values: bands })
-    }
-
-    if seen.get_or_insert(row.customer, row.values) != row.values { return position }
-  }
-
-  none
 }
 
 // Records files that are in date order, and returns the history that each of their customers had.
