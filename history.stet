@@ -9,8 +9,10 @@ import time { Date }
 // none for the current version.
 pub data Version<Bands> { key: Id<Bands>, from: Date, until: Date? }
 
-pub fn Version.covers(self, date: Date) -> Bool {
-  @from <= date and (@until is not some(until) or date < until)
+pub fn Version.covers(self, date: Date) -> Bool { period_covers(@from, @until, date) }
+
+fn period_covers(from: Date, until: Date?, date: Date) -> Bool {
+  from <= date and (until is not some(end) or date < end)
 }
 
 pub type History<Bands> {
@@ -55,6 +57,7 @@ pub fn History.key_on(self, date: Date) -> Id<Bands>? {
   @versions.get(started - 1)?.key
 }
 
+// Claims use this, and not `period_covers`, so that one slip can't change both them and the code.
 pub spec fn is_within(date: Date, from: Date, until: Date?) -> Bool {
   from <= date and (until is not some(end) or date < end)
 }

@@ -12,9 +12,7 @@ pub data KeyChange<Customer, Bands> {
   new_key: Id<Bands>,
 }
 
-pub fn KeyChange.covers(self, date: Date) -> Bool {
-  @from <= date and (@until is not some(until) or date < until)
-}
+pub fn KeyChange.covers(self, date: Date) -> Bool { period_covers(@from, @until, date) }
 
 // Returns what `correct` would change, in date order. Neighbouring versions have different keys, so
 // no two of these could be joined.
