@@ -77,3 +77,9 @@ test "a correction with no end drops the later versions, and takes the last load
 
   expect history.last_loaded == march(7)
 }
+
+test "a period that ends before the first version is reported whole, with no old key" {
+  until = march(each(3, 5))
+  expect low_high_low().changes("Ann", high, march(1), until)
+    == [KeyChange { customer: "Ann", from: march(1), until, old_key: none, new_key: high }]
+}

@@ -145,7 +145,7 @@ fn Dimension.differences_from(
   var changes = List<KeyChange<Customer, Bands>>(), starts_later = List<Customer>()
   for customer, was in earlier {
     for Version { key, from, until } in @versions(customer) {
-      if was is some(history) and (until is not some(end) or history.versions[0].from <= end) {
+      if was is some(history) {
         changes.append(history.changes(customer, key, from, until))
       } else {
         changes.push(KeyChange { customer, from, until, old_key: none, new_key: key })

@@ -14,8 +14,8 @@ pub data KeyChange<Customer, Bands> {
 
 pub fn KeyChange.covers(self, date: Date) -> Bool { period_covers(@from, @until, date) }
 
-// Returns what `correct` would change, in date order. Neighbouring versions have different keys, so
-// no two of these could be joined.
+// Returns the stretches of a period on which this history doesn't have the new key, in date order.
+// Neighbouring versions have different keys, so no two of these could be joined.
 pub fn History.changes<Bands, Customer: Copy>(
   self,
   customer: Customer,
@@ -23,7 +23,7 @@ pub fn History.changes<Bands, Customer: Copy>(
   from: Date,
   until: Date?,
 ) -> List<KeyChange<Customer, Bands>> {
-  proved require until is not some(end) or (from < end and @versions[0].from <= end)
+  proved require until is not some(end) or from < end
 
   claim every change in result {
     change.customer == customer
@@ -43,7 +43,8 @@ pub fn History.changes<Bands, Customer: Copy>(
 
   var changes = List<KeyChange<Customer, Bands>>()
   if from < @versions[0].from {
-    changes.push(KeyChange { customer, from, until: @versions[0].from, old_key: none, new_key })
+    end = earlier_end(until, @versions[0].from)
+    changes.push(KeyChange { customer, from, until: end, old_key: none, new_key })
   }
 
   started = @versions.partition_point(version => version.from <= from)
