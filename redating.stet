@@ -60,77 +60,88 @@ pub fn Dimension.redate<Customer, Bands, Values, E>(
   }
 
   banded.sort_by(file => file.effective)
-  earlier = @replay(banded, start, right)
-  @differences_from(earlier)
+  before = @histories_of(banded)
+  if typed < right { @undo_early_date(banded, typed, right) }
+  @replay(banded, start)
+  @differences_from(before)
 }
 
-// Records files that are in date order, and returns the history that each of their customers had.
-fn Dimension.replay(
-  edit self,
-  files: [File<Customer, Bands>],
-  start: Date,
-  right: Date,
-) -> Map<Customer, History<Bands>?> {
+// Returns a copy of each listed customer's history, or none for a new one, in the order they come.
+fn Dimension.histories_of(self, files: [File<Customer, Bands>]) -> Map<Customer, History<Bands>?> {
+  var histories = Map<Customer, History<Bands>?>()
+  for file in files {
+    for row in file.rows {
+      _ = histories.get_or_insert_by(row.customer, () => copy @histories.get(row.customer))
+    }
+  }
+
+  histories
+}
+
+// A file that was dated too early changed days that come before its right date, so putting it in
+// again wouldn't mend them. Any file of the right date could be that one, so all of their customers
+// lose what they have from the typed date on.
+fn Dimension.undo_early_date(edit self, files: [File<Customer, Bands>], typed: Date, right: Date) {
+  proved require typed < right
+
+  claim @changes_only(old self, files, typed)
+
+  for file in files {
+    invariant @changes_only(old self, files, typed)
+
+    if file.effective != right { continue }
+    for row in file.rows {
+      invariant @changes_only(old self, files, typed)
+
+      @forget_days(row.customer, typed, right)
+    }
+  }
+}
+
+// Has a customer keep the key that they had on the day before the typed date. If they had none,
+// their history starts on the right date, since it can't be empty. Their files then overrule that.
+fn Dimension.forget_days(edit self, customer: Customer, typed: Date, right: Date) {
+  proved require typed < right
+
+  claim @keeps_days_before(old self, typed)
+  claim every other: Customer {
+    other == customer or @histories.get(other) == (old @histories).get(other)
+  }
+
+  edit history = @histories.get(customer) else return
+  if history.versions.last_where(version => version.from < typed)?.key is some(kept) {
+    history.correct(kept, typed, none)
+  } else {
+    history = History.new(history.current().key, right)
+  }
+}
+
+// Records files that are in date order. Each row is a correction with no end.
+fn Dimension.replay(edit self, files: [File<Customer, Bands>], start: Date) {
   proved require every file in files { file.rows.is_empty() or start <= file.effective }
 
-  claim @keeps_days_before(old self, start)
-  claim every customer: Customer {
-    files.any(file => file.lists(customer))
-      or @histories.get(customer) == (old @histories).get(customer)
-  }
+  claim @changes_only(old self, files, start)
 
-  // The mistyped file may have changed its customers from `start` on, ahead of their first file.
-  var misdated = Set<Customer>()
   for file in files {
-    if file.effective == right { misdated.extend(file.rows.map(row => row.customer)) }
-  }
-
-  var earlier = Map<Customer, History<Bands>?>()
-  for file in files {
-    invariant @keeps_days_before(old self, start)
-    invariant every customer: Customer {
-      files.any(any_file => any_file.lists(customer))
-        or @histories.get(customer) == (old @histories).get(customer)
-    }
+    invariant @changes_only(old self, files, start)
 
     for row in file.rows {
-      invariant @keeps_days_before(old self, start)
-      invariant every customer: Customer {
-        files.any(any_file => any_file.lists(customer))
-          or @histories.get(customer) == (old @histories).get(customer)
-      }
+      invariant @changes_only(old self, files, start)
 
-      var forget_from = file.effective
-      if not earlier.has(row.customer) {
-        earlier[row.customer] = copy @histories.get(row.customer)
-        if misdated.has(row.customer) { forget_from = start }
-      }
-
-      @link_afresh(row.customer, row.values, file.effective, forget_from)
+      @link_afresh(row.customer, row.values, file.effective)
     }
   }
-
-  earlier
 }
 
-// Forgets a customer's days from one date on, and links them to these bands from the effective
-// date. On any days between, they keep the version before, if they have one.
-fn Dimension.link_afresh(
-  edit self,
-  customer: Customer,
-  bands: Bands,
-  effective: Date,
-  forget_from: Date,
-) {
-  claim @keeps_days_before(old self, min(effective, forget_from))
+// Links a customer to these bands from the effective date on, and discards their later days.
+fn Dimension.link_afresh(edit self, customer: Customer, bands: Bands, effective: Date) {
+  claim @keeps_days_before(old self, effective)
   claim every other: Customer {
     other == customer or @histories.get(other) == (old @histories).get(other)
   }
 
   key = @table.find_or_add(bands)
-  if edit @histories.get(customer) is some(history)
-      and history.versions.last_where(version => version.from < forget_from)?.key is some(kept) {
-    history.correct(kept, forget_from, none)
+  if edit @histories.get(customer) is some(history) {
     history.correct(key, effective, none)
   } else {
     @histories[customer] = History.new(key, effective)
@@ -140,10 +151,10 @@ fn Dimension.link_afresh(
 // Compares these customers with the histories that they had.
 fn Dimension.differences_from(
   self,
-  earlier: Map<Customer, History<Bands>?>,
+  before: Map<Customer, History<Bands>?>,
 ) -> Redating<Customer, Bands> {
   var changes = List<KeyChange<Customer, Bands>>(), starts_later = List<Customer>()
-  for customer, was in earlier {
+  for customer, was in before {
     for Version { key, from, until } in @versions(customer) {
       if was is some(history) {
         changes.append(history.changes(customer, key, from, until))
@@ -158,6 +169,21 @@ fn Dimension.differences_from(
   }
 
   Redating { changes, starts_later }
+}
+
+// The claims above are written in terms of these definitions.
+
+// Whether only the files' customers have changed, and only from this day on.
+spec fn Dimension.changes_only(
+  self,
+  before: Dimension<Customer, Bands>,
+  files: [File<Customer, Bands>],
+  start: Date,
+) -> Bool {
+  @keeps_days_before(before, start) and every customer: Customer {
+    files.any(file => file.lists(customer))
+      or @histories.get(customer) == before.histories.get(customer)
+  }
 }
 
 // Whether everyone has the key that they had on each day before this one.
