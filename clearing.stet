@@ -34,6 +34,8 @@ fn Dimension.profiles_of(self, keys: [ProfileKey<Bands>]) -> List<Profile<Bands>
 }
 
 // Returns those of the keys that no version has, in the same order.
+//
+// Frozen, since it's part of saving or reading a Dimension. See saving.stet.
 fn Dimension.unused_among(self, keys: [ProfileKey<Bands>]) -> List<ProfileKey<Bands>> {
   claim every key: ProfileKey<Bands> { result.has(key) == (keys.has(key) and not @is_used(key)) }
   claim if are_in_order(keys) { are_in_order(result) }
@@ -42,6 +44,7 @@ fn Dimension.unused_among(self, keys: [ProfileKey<Bands>]) -> List<ProfileKey<Ba
   keys.filter(key => not used.has(key))
 }
 
+// Frozen, since it's part of saving or reading a Dimension. See saving.stet.
 fn Dimension.used_keys(self) -> Set<ProfileKey<Bands>> {
   claim every key: ProfileKey<Bands> { result.has(key) == @is_used(key) }
 

@@ -7,6 +7,8 @@ import time { Date }
 
 // A link to a profile. It covers the days from `from` up to, but not including, `until`, which is
 // none for the current version.
+//
+// Frozen, since it's part of saving or reading a Dimension. See saving.stet.
 pub data Version<Bands> { key: Id<Bands>, from: Date, until: Date? }
 
 pub fn Version.covers(self, date: Date) -> Bool { period_covers(@from, @until, date) }
@@ -15,6 +17,7 @@ fn period_covers(from: Date, until: Date?, date: Date) -> Bool {
   from <= date and (until is not some(end) or date < end)
 }
 
+// Frozen, since it's part of saving or reading a Dimension. See saving.stet.
 pub type History<Bands> {
   pub readonly versions: List<Version<Bands>>,
 
@@ -40,10 +43,12 @@ pub spec fn each_covers_a_day<Bands>(versions: [Version<Bands>]) -> Bool {
   every i in 1..versions.size { versions[i - 1].from < versions[i].from }
 }
 
+// Frozen, since it's part of saving or reading a Dimension. See saving.stet.
 pub fn History.new(key: Id<Bands>, from: Date) -> History<Bands> {
   History { versions: [Version { key, from, until: none }], last_loaded: from }
 }
 
+// Frozen, since it's part of saving or reading a Dimension. See saving.stet.
 pub fn History.current(self) -> Version<Bands> { @versions[@versions.size - 1] }
 
 // Returns the key of the version that covers the date, or none if it's before the first version.

@@ -8,9 +8,13 @@ import idmap { Id, IdMap }
 import ./profile_table { counts_from_zero, next_number }
 
 // What an IdMap adds to an id's number when it uses that id's slot again.
+//
+// Frozen, since it's part of saving or reading a Dimension. See saving.stet.
 const mark = 1 << 32
 
 // Returns the profiles as they're saved.
+//
+// Frozen, since it's part of saving or reading a Dimension. See saving.stet.
 pub fn marked<Bands: Copy + Owned>(
   profiles: IdMap<Bands>,
   cleared: Set<Id<Bands>>,
@@ -39,6 +43,8 @@ pub fn marked<Bands: Copy + Owned>(
 }
 
 // Returns saved profiles under their own keys, or none if `marked` couldn't have given their ids.
+//
+// Frozen, since it's part of saving or reading a Dimension. See saving.stet.
 pub fn unmarked<Bands: Copy + Owned>(take saved: IdMap<Bands>) -> IdMap<Bands>? {
   claim (result is some(profiles) and next_number(profiles) == profiles.size())
     == is_numbered(old saved)
@@ -46,6 +52,8 @@ pub fn unmarked<Bands: Copy + Owned>(take saved: IdMap<Bands>) -> IdMap<Bands>? 
     profiles.values == (old saved).values and counts_from_zero(profiles)
   }
 
+  // ProfileTable.restore checks the numbering too, and both checks are needed. That one covers data
+  // with no marks, which is returned as it is. This one covers the rest, whose ids are lost below.
   if counts_from_zero(saved) { return saved }
   if not has_sound_ids(saved) or next_number(saved) != u64(saved.size()) { return none }
 
@@ -62,6 +70,8 @@ pub fn unmarked<Bands: Copy + Owned>(take saved: IdMap<Bands>) -> IdMap<Bands>? 
 }
 
 // Returns the keys of the profiles that were saved as cleared.
+//
+// Frozen, since it's part of saving or reading a Dimension. See saving.stet.
 pub fn cleared_keys<Bands>(saved: IdMap<Bands>) -> List<Id<Bands>> {
   claim every key: Id<Bands> { result.has(key) == has_mark(saved, key) }
 
@@ -71,6 +81,8 @@ pub fn cleared_keys<Bands>(saved: IdMap<Bands>) -> List<Id<Bands>> {
 }
 
 // Whether this key's profile is saved under another id.
+//
+// Frozen, since it's part of saving or reading a Dimension. See saving.stet.
 pub fn has_mark<Bands>(saved: IdMap<Bands>, key: Id<Bands>) -> Bool {
   key.number() < u64(saved.size()) and saved.id_at(Int(key.number())) != key
 }
@@ -80,12 +92,14 @@ pub spec fn is_numbered<Bands: Copy + Owned>(saved: IdMap<Bands>) -> Bool {
   has_sound_ids(saved) and next_number(saved) == saved.size()
 }
 
+// Frozen, since it's part of saving or reading a Dimension. See saving.stet.
 fn has_sound_ids<Bands>(saved: IdMap<Bands>) -> Bool {
   every at in 0..saved.size() {
     saved.id_at(at).number() == u64(at) or saved.id_at(at).number() == u64(at + mark)
   }
 }
 
+// Frozen, since it's part of saving or reading a Dimension. See saving.stet.
 fn push<Bands: Copy + Owned>(edit saved: IdMap<Bands>, bands: Bands, is_cleared: Bool) {
   proved require is_numbered(saved)
 

@@ -4,6 +4,8 @@ import idmap { Id, IdMap }
 
 // A cleared profile can't be listed or looked up, but it keeps its place in both maps. So its key
 // is never given to other bands, and its own bands get that key again if they come back.
+//
+// Frozen, since it's part of saving or reading a Dimension. See saving.stet.
 pub type ProfileTable<Bands: Key + Copy + Owned> {
   pub readonly bands_by_key: IdMap<Bands>,
   keys_by_bands: Map<Bands, Id<Bands>>,
@@ -34,6 +36,7 @@ pub fn ProfileTable.keys(self) -> List<Id<Bands>> {
   @bands_by_key.ids().filter(key => not @cleared.has(key))
 }
 
+// Frozen, since it's part of saving or reading a Dimension. See saving.stet.
 pub fn ProfileTable.bands_of(self, key: Id<Bands>) -> read Bands? {
   if @cleared.has(key) { return none }
   @bands_by_key.get(key)
@@ -68,6 +71,7 @@ pub fn ProfileTable.find_or_add(edit self, bands: Bands) -> Id<Bands> {
   key
 }
 
+// Frozen, since it's part of saving or reading a Dimension. See saving.stet.
 pub fn ProfileTable.clear(edit self, keys: [Id<Bands>]) {
   proved require every key in keys { @bands_by_key.has(key) }
 
@@ -149,6 +153,8 @@ pub spec fn are_distinct<Bands: Exact + Equal>(profiles: [Bands]) -> Bool {
 
 // Rebuilds a table from its profiles, or returns none if two of them have the same bands, or if
 // their keys aren't the ones that a table gives out.
+//
+// Frozen, since it's part of saving or reading a Dimension. See saving.stet.
 pub fn ProfileTable.restore(take bands_by_key: IdMap<Bands>) -> ProfileTable<Bands>? {
   claim if result is some(table) {
     identical(table.bands_by_key, old bands_by_key) and table.cleared.is_empty()
@@ -156,6 +162,7 @@ pub fn ProfileTable.restore(take bands_by_key: IdMap<Bands>) -> ProfileTable<Ban
 
   claim (result is not none) == is_table(old bands_by_key)
 
+  // `marks.unmarked` has a check like this one, but skips it if no profile was saved as cleared.
   if not counts_from_zero(bands_by_key) or next_number(bands_by_key) != u64(bands_by_key.size()) {
     return none
   }
@@ -176,14 +183,18 @@ pub fn ProfileTable.restore(take bands_by_key: IdMap<Bands>) -> ProfileTable<Ban
   ProfileTable { bands_by_key, keys_by_bands }
 }
 
+// Frozen, since it's part of saving or reading a Dimension. See saving.stet.
 pub fn counts_from_zero<Bands>(profiles: IdMap<Bands>) -> Bool {
   every at in 0..profiles.size() { profiles.id_at(at).number() == u64(at) }
 }
 
+// Frozen, since it's part of saving or reading a Dimension. See saving.stet.
 data Offered { number: u64 }
 
 // Returns the number of the key that the next profile would get. An IdMap shows that only to
 // `add_by`, so this starts to add one to a copy.
+//
+// Frozen, since it's part of saving or reading a Dimension. See saving.stet.
 pub fn next_number<Bands: Copy + Owned>(profiles: IdMap<Bands>) -> u64 {
   var trial = copy profiles
   added = trial.add_by(key => fail Offered { number: key.number() }) catch offered {

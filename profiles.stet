@@ -13,8 +13,11 @@ import ./profile_table { ProfileTable, with_profile }
 
 // The key of a profile. `number()` gives it as a number, for a warehouse column. Use it only with
 // the Dimension that it came from.
+//
+// Frozen, since it's part of saving or reading a Dimension. See saving.stet.
 pub type ProfileKey<Bands> = idmap.Id<Bands>
 
+// Frozen, since it's part of saving or reading a Dimension. See saving.stet.
 pub type Version<Bands> = history.Version<Bands>
 
 // One customer's raw values in a load.
@@ -38,6 +41,8 @@ Refusal is Shown {
 
 // The profile table, and every customer's links to it. `Customer` identifies a customer, and
 // `Bands` is one combination of bands, such as a record with a field for each attribute.
+//
+// Frozen, since it's part of saving or reading a Dimension. See saving.stet.
 pub type Dimension<Customer: Key + Copy + Owned, Bands: Key + Copy + Owned> {
   table: ProfileTable<Bands>,
   histories: Map<Customer, History<Bands>>,

@@ -1,20 +1,37 @@
 // Lets a Dimension be saved in any format, such as JSON, so that its keys outlast the program.
+//
+// The code that does this is frozen. When a program is released, `stet accept` records a copy of
+// its saved types, and of all the code that saving and reading them calls. Each later build has to
+// prove that the package still reads what that copy wrote. Stet can't do that for a Dimension
+// unless the code is the same. So even a harmless edit, such as `b > a` for `a < b`, stops released
+// programs building, with `old-bytes` errors that take minutes to appear.
+//
+// Each such declaration has a comment that begins "Frozen", here and in the other files. Leave its
+// name, its module, its fields and its code as they are, and a type's `where` and claims too. If
+// you need one to do something else, write a new function beside it. You may change comments, a
+// function's claims and its proof steps, and move a declaration to another part of its module.
+//
+// test/released/fd05ecd has one program's copy, and test/upgrading.sh checks that it still builds.
 
 part of profiles
 
 // What a Dimension is written as. `profiles` has the bands of cleared profiles too, though their
 // keys don't find them.
+//
+// Frozen, since it's part of saving or reading a Dimension. See saving.stet.
 pub data Saved<Customer, Bands: Copy + Owned> {
   profiles: idmap.IdMap<Bands>,
   customers: List<SavedCustomer<Customer, Bands>>,
 }
 
+// Frozen, since it's part of saving or reading a Dimension. See saving.stet.
 pub data SavedCustomer<Customer, Bands> {
   customer: Customer,
   versions: List<Version<Bands>>,
   last_loaded: Date,
 }
 
+// Frozen, since it's part of saving or reading a Dimension. See saving.stet.
 pub Dimension<Customer, Bands> is StandIn {
   rejection = "must list each profile once, numbered from 0, and each customer once, "
     + "with unbroken versions whose keys resolve"
@@ -51,6 +68,8 @@ pub Dimension<Customer, Bands> is StandIn {
 }
 
 // Links saved customers to a table, or returns none if they break a rule.
+//
+// Frozen, since it's part of saving or reading a Dimension. See saving.stet.
 fn Dimension.restore(
   take table: ProfileTable<Bands>,
   customers: [SavedCustomer<Customer, Bands>],

@@ -3,6 +3,8 @@
 part of history
 
 // Records that the customer has this profile from the effective date on.
+//
+// Frozen, since it's part of saving or reading a Dimension. See saving.stet.
 pub fn History.advance(edit self, key: Id<Bands>, effective: Date) {
   proved require effective >= @last_loaded
 

@@ -23,6 +23,8 @@ pub spec fn History.is_read_from(self, saved: [Version<Bands>]) -> Bool {
 
 // Rebuilds a history, or returns none if these versions couldn't have been saved. It replays them
 // as changes, which drops those that cover no day, and joins neighbours that have the same key.
+//
+// Frozen, since it's part of saving or reading a Dimension. See saving.stet.
 pub fn History.restore(versions: [Version<Bands>], last_loaded: Date) -> History<Bands>? {
   claim (result is not none) == is_history(versions, last_loaded)
   claim if result is some(history) {
