@@ -1,7 +1,7 @@
 # Notes
 
 ## Open questions about the spec
-There are none.
+- Does rule 13 cover a program whose own saved type calls the package, in a `where` or an `upgrade`? Stet records that call's code too, so covering it would freeze every call. It's taken not to. Finding conflicts in one place changed the code of `load`, `correct`, `load_late` and `redate`, and `KeyChange.covers` has changed too, so a program that recorded one of those needs one step, which README.md gives.
 
 ## Rules that must always hold
 1. Two customers with identical bands point to the same profile key.

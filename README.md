@@ -80,6 +80,9 @@ If the Dimension is in a record inside `Warehouse`, that record needs a word too
 
 With the first word, you vouch that the package's new code reads every Dimension that its old code saved, with the same keys, and the same bands for each customer on each day. With the second, you vouch that every `Warehouse` that you saved keeps today's rules, both the package's and any of your own. The package's part is tested on saves from earlier releases. You can go back to your earlier release until you save a Dimension that has a cleared profile.
 
+### If your saved types call this package
+If a `where` or an `upgrade` of your own calls one of this package's functions, such as `load`, Stet has recorded that function too. Any release that edits it then stops your build, even if its answers are the same. Run the `stet accept` command that the error gives with a `:same` word, which vouches that your old data is read as it was. If that word is `saved:same`, don't count on going back to your earlier release.
+
 ### Changing your bands
 After you add a case to a band, or a field with a default to the bands, run:
 

@@ -11,10 +11,8 @@ import time { Date }
 // Frozen, since it's part of saving or reading a Dimension. See saving.stet.
 pub data Version<Bands> { key: Id<Bands>, from: Date, until: Date? }
 
-pub fn Version.covers(self, date: Date) -> Bool { period_covers(@from, @until, date) }
-
-fn period_covers(from: Date, until: Date?, date: Date) -> Bool {
-  from <= date and (until is not some(end) or date < end)
+pub fn Version.covers(self, date: Date) -> Bool {
+  @from <= date and (@until is not some(until) or date < until)
 }
 
 // Frozen, since it's part of saving or reading a Dimension. See saving.stet.
@@ -62,7 +60,7 @@ pub fn History.key_on(self, date: Date) -> Id<Bands>? {
   @versions.get(started - 1)?.key
 }
 
-// Claims use this, and not `period_covers`, so that one slip can't change both them and the code.
+// Claims use this, and not `Version.covers`, so that one slip can't change both them and the code.
 pub spec fn is_within(date: Date, from: Date, until: Date?) -> Bool {
   from <= date and (until is not some(end) or date < end)
 }

@@ -12,7 +12,9 @@ pub data KeyChange<Customer, Bands> {
   new_key: Id<Bands>,
 }
 
-pub fn KeyChange.covers(self, date: Date) -> Bool { period_covers(@from, @until, date) }
+pub fn KeyChange.covers(self, date: Date) -> Bool {
+  Version { key: @new_key, from: @from, until: @until }.covers(date)
+}
 
 // Returns the stretches of a period on which this history doesn't have the new key, in date order.
 // Neighbouring versions have different keys, so no two of these could be joined.
