@@ -63,7 +63,8 @@ pub fn ProfileTable.find_or_add(edit self, bands: Bands) -> Id<Bands> {
   key = @bands_by_key.add(bands)
 
   // The next key can't reuse a slot, which is an id's low 32 bits, since each one is taken. An
-  // importer proves this function again, and test/must_not_panic.sh shows that it needs this step.
+  // importer proves this function again, and needs this step, as test/must_not_panic_loading.sh
+  // shows.
   spec slot = next_number(@bands_by_key) % (1 << 32)
   prove if slot < @size() { @bands_by_key.id_at(slot).number() == slot }
 

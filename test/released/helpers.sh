@@ -3,16 +3,12 @@
 # The folders here have what `stet accept` wrote in saved/ for the program below, with the package
 # at the commit that each is named for. At 6fbf109 it wrote just what it did at 0bc5517.
 
-package=$PWD
-scratch=$(mktemp -d)
-trap 'rm -rf "$scratch"' EXIT
+. test/helpers.sh
 
 # Starts a program in a folder of this name. It's given the type of its bands, Ann's bands, and any
 # declaration that they need.
 start() {
-  stet new "$scratch/$1" tool empty
-  cd "$scratch/$1"
-  rm src/*
+  start_importer "$1"
   cat > src/main.stet <<END
 import bytes { Bytes }
 import codec
@@ -39,7 +35,7 @@ fn main() {
   Console.print(codec.hex(bytes.encode(Warehouse { dimension })))
 }
 END
-  stet add "$package" warehouse/profiles
+  add_package
 }
 
 # Runs any `stet accept` that README.md gives under this heading.

@@ -2,14 +2,9 @@
 # Proves and runs a program whose loading job is under `must not panic`. That line covers all that
 # the job calls, so one reachable panic in the package would stop the program's release.
 set -eu
+. test/helpers.sh
 
-package=$PWD
-scratch=$(mktemp -d)
-trap 'rm -rf "$scratch"' EXIT
-
-stet new "$scratch/user" tool empty
-cd "$scratch/user"
-rm src/*
+start_importer user
 
 cat > src/job.stet <<'END'
 must not panic
@@ -35,6 +30,4 @@ fn main() {
 }
 END
 
-stet add "$package" warehouse/profiles
-stet prove --thorough
-test "$(stet run src/main.stet)" = true
+prove_and_expect true

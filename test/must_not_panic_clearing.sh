@@ -1,14 +1,9 @@
 #!/bin/sh
 # Proves and runs a program that loads, clears and restores under `must not panic`.
 set -eu
+. test/helpers.sh
 
-package=$PWD
-scratch=$(mktemp -d)
-trap 'rm -rf "$scratch"' EXIT
-
-stet new "$scratch/user" tool empty
-cd "$scratch/user"
-rm src/*
+start_importer user
 
 cat > src/job.stet <<'END'
 must not panic
@@ -50,6 +45,4 @@ fn main() {
 }
 END
 
-stet add "$package" warehouse/profiles
-stet prove --thorough
-test "$(stet run src/main.stet)" = "1, gold"
+prove_and_expect "1, gold"

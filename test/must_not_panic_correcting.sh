@@ -2,14 +2,9 @@
 # Proves and runs a program that loads and corrects under `must not panic`. It matches a load's two
 # refusals with no branch for any other, as programs from before corrections do.
 set -eu
+. test/helpers.sh
 
-package=$PWD
-scratch=$(mktemp -d)
-trap 'rm -rf "$scratch"' EXIT
-
-stet new "$scratch/user" tool empty
-cd "$scratch/user"
-rm src/*
+start_importer user
 
 cat > src/job.stet <<'END'
 must not panic
@@ -76,11 +71,7 @@ fn main() {
 }
 END
 
-stet add "$package" warehouse/profiles
-stet prove --thorough
-
-expected='loaded
+prove_and_expect 'loaded
 loaded
 late
 Ann, 2026-02-01 until 2026-03-01, 0 to 1'
-test "$(stet run src/main.stet)" = "$expected"

@@ -1,14 +1,9 @@
 #!/bin/sh
 # Proves and runs a program that mends its history from its files under `must not panic`.
 set -eu
+. test/helpers.sh
 
-package=$PWD
-scratch=$(mktemp -d)
-trap 'rm -rf "$scratch"' EXIT
-
-stet new "$scratch/user" tool empty
-cd "$scratch/user"
-rm src/*
+start_importer user
 
 cat > src/job.stet <<'END'
 must not panic
@@ -78,11 +73,7 @@ fn main() {
 }
 END
 
-stet add "$package" warehouse/profiles
-stet prove --thorough
-
-expected='0 from 2026-01-01
+prove_and_expect '0 from 2026-01-01
 1 from 2026-02-01
 0 from 2026-03-01
 2 from 2026-04-01'
-test "$(stet run src/main.stet)" = "$expected"
