@@ -4,6 +4,7 @@
 import bytes { Bytes }
 import profiles { Dimension, Row }
 import time { Date }
+import ./helpers { timed }
 
 const customer_count = 1_000_000
 const jan_1 = Date { year: 2026, month: 1, day: 1 }
@@ -13,12 +14,6 @@ data Warehouse is Bytes { dimension: Dimension<Int, Text> }
 fn in_cents(customer: Int) -> Text { "{customer * 100} cents" }
 
 fn in_dollars(customer: Int) -> Text { "{customer} dollars" }
-
-fn timed<E>(name: Str, is_right: fn() -> Bool fails E) {
-  start = Clock.monotonic()
-  if not is_right() { panic("{name} gave a wrong answer") }
-  Console.print("{name}: {Clock.monotonic() - start}")
-}
 
 fn main() {
   // Each customer gets a profile of their own, and then another in its place.

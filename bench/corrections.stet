@@ -2,23 +2,13 @@
 // runs it.
 
 import profiles { Dimension, Row }
-import time { Date }
+import ./helpers { day, timed }
 
 const customer_count = 1_000_000
-
-fn day(number: Int) -> Date {
-  Date { year: 2026, month: 1, day: 1 }.plus_days(number) else panic("it's in the calendar")
-}
 
 // Each customer has a profile of their own, whose bands are their id plus this offset.
 fn everyone(offset: Int) -> List<Row<Int, Int>> {
   List.filled_by(customer_count, customer => Row { customer, values: customer + offset })
-}
-
-fn timed<E>(name: Str, is_right: fn() -> Bool fails E) {
-  start = Clock.monotonic()
-  if not is_right() { panic("{name} gave a wrong answer") }
-  Console.print("{name}: {Clock.monotonic() - start}")
 }
 
 fn main() {

@@ -2,25 +2,15 @@
 // test/large.sh runs it.
 
 import profiles { Dimension, File, Row }
-import time { Date }
+import ./helpers { day, timed }
 
 const customer_count = 1_000_000
 const file_count = 200_000
-
-fn day(number: Int) -> Date {
-  Date { year: 2026, month: 1, day: 1 }.plus_days(number) else panic("it's in the calendar")
-}
 
 // Each customer has a profile of their own, whose bands are their id plus the day's number.
 fn everyone_on(number: Int) -> File<Int, Int> {
   rows = List.filled_by(customer_count, customer => Row { customer, values: customer + number })
   File { effective: day(number), rows }
-}
-
-fn timed<E>(name: Str, is_right: fn() -> Bool fails E) {
-  start = Clock.monotonic()
-  if not is_right() { panic("{name} gave a wrong answer") }
-  Console.print("{name}: {Clock.monotonic() - start}")
 }
 
 fn main() {
