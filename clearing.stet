@@ -5,7 +5,7 @@ part of profiles
 pub data Profile<Bands> { key: ProfileKey<Bands>, bands: Bands }
 
 // Clears out each profile that no version of any customer has, and returns those in the order that
-// they were listed. Their keys are never given to other bands. If a load or a correction brings the
+// they were listed. Their keys are never given to other bands. If a later call's rows bring the
 // bands of one again, it's listed again with the same key.
 pub fn Dimension.clear_unused_profiles(edit self) -> List<Profile<Bands>> {
   claim every key: ProfileKey<Bands> {

@@ -20,7 +20,7 @@ pub type History<Bands> {
   pub readonly versions: List<Version<Bands>>,
 
   // The date of the latest load, even if it added no version. A change dated before this would
-  // overrule what that load said, which only a correction may do. A correction moves this date too.
+  // overrule what that load said, so `advance` can't make one. `correct` can, and moves this date.
   pub readonly last_loaded: Date,
 } where versions.size > 0
   claim is_timeline(@versions)

@@ -154,21 +154,21 @@ pub fn Dimension.keys(self) -> List<ProfileKey<Bands>> { @table.keys() }
 // Returns what a key means, or none if it was never given out or its profile is cleared.
 pub fn Dimension.bands_of(self, key: ProfileKey<Bands>) -> read Bands? { @table.bands_of(key) }
 
-// Returns the key of a combination of bands, or none if no load or correction has brought it, or
-// its profile is cleared.
+// Returns the key of a combination of bands, or none if no accepted row has had them, or their
+// profile is cleared.
 pub fn Dimension.key_of(self, bands: Bands) -> ProfileKey<Bands>? { @table.key_of(bands) }
 
-// Returns every customer, in the order they were first loaded or corrected.
+// Returns every customer, in the order that they first got a version.
 pub fn Dimension.customers(self) -> List<Customer> { @histories.keys() }
 
-// Returns a customer's versions, oldest first. One who has never been loaded has none.
+// Returns a customer's versions, oldest first. One who's in no accepted row has none.
 pub fn Dimension.versions(self, customer: Customer) -> [Version<Bands>] {
   history = @histories.get(customer) else return []
   history.versions
 }
 
-// Returns the latest effective date that a customer has been loaded with, unless a correction has
-// moved it.
+// Returns the latest effective date that a customer has been loaded with, unless `correct`,
+// `load_late` or `redate` has moved it.
 pub fn Dimension.last_loaded(self, customer: Customer) -> Date? {
   @histories.get(customer)?.last_loaded
 }

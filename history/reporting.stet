@@ -1,9 +1,10 @@
-// Which days of a history a correction changes.
+// Which days of a history get another key, for the reports of the calls that change the past.
 
 part of history
 
-// A stretch of days on which a correction changed a customer's key, from `from` up to, but not
-// including, `until`, which is none if it's open. `old_key` is none if they had no version then.
+// A stretch of days on which `correct`, `load_late` or `redate` changed a customer's key. It runs
+// from `from` up to, but not including, `until`, which is none if it's open. `old_key` is none if
+// they had no version then.
 pub data KeyChange<Customer, Bands> {
   customer: Customer,
   from: Date,

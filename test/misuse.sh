@@ -50,7 +50,7 @@ refused effect-not-allowed 'dimension.load(date, rows, value => value + Counter.
 refused effect-not-allowed '_ = dimension.correct(date, none, rows, value => value + Counter.bump())'
 refused edit-overlap 'dimension.load(date, rows, value => { dimension.load(date, rows, v => v); value })'
 
-# Only a load or a correction can change a history, or what a key means.
+# Only a Dimension's own methods can change a history, and nothing can change what a key means.
 refused private-field 'dimension.histories.clear()'
 refused immutable 'dimension.versions(1)[0].from = date'
 refused not-a-place 'edit bands = dimension.bands_of(dimension.keys()[0]) else return; bands = 1'
