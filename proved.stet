@@ -1,4 +1,13 @@
 // The package's rules, in terms of what its users can read. This file is only here for its proofs.
+//
+// Its sections are on loads, corrections, late files, mistyped dates, clearings, keys, versions and
+// saving. A `pub fn` makes a real call, and its claims say what that does. A `pub proof fn` says
+// what's true of every Dimension. What isn't `pub` only helps to state or prove those.
+//
+// `load`, `correct`, `load_late` and `restore` each have two or three functions that make the same
+// call, with different claims. That keeps each proof small, since the prover's search grows with a
+// function's claims. In one function, those on `correct` take several times as long, and those on
+// `restore` aren't proved. So if a new claim is slow to prove, give it a function of its own.
 
 // This covers the modules that it imports, so no call of the package can panic by itself.
 must not panic
@@ -14,6 +23,8 @@ import ./profiles {
 pub data Values { age: Int, income: Int, tier: Text }
 pub data Bands { age: Int, income: Int, tier: Text }
 pub data NoBand {}
+
+// ---- Loads ----
 
 // The lookup is any table at all, so it stands for every way of banding values, or failing to.
 pub fn load(
@@ -146,6 +157,8 @@ pub fn load_profiles(
 
   dimension.load(effective, rows, values => lookup.get(values) else fail NoBand {})
 }
+
+// ---- Corrections ----
 
 pub fn correct(
   edit dimension: Dimension<Text, Bands>,
@@ -289,6 +302,8 @@ pub fn correct_and_report(
   dimension.correct(from, until, rows, values => lookup.get(values) else fail NoBand {})
 }
 
+// ---- Late files ----
+
 pub fn load_late(
   edit dimension: Dimension<Text, Bands>,
   effective: Date,
@@ -412,6 +427,10 @@ spec fn is_listed_between(
   }
 }
 
+// ---- Mistyped dates ----
+//
+// What the later days become, and the report, are only tested.
+
 pub fn redate(
   edit dimension: Dimension<Text, Bands>,
   typed: Date,
@@ -458,6 +477,8 @@ pub fn redate(
 
   _ = dimension.redate(typed, right, files, values => lookup.get(values) else fail NoBand {})
 }
+
+// ---- Clearings ----
 
 pub fn clear(edit dimension: Dimension<Text, Bands>) -> List<Profile<Bands>> {
   spec before = old dimension
@@ -513,6 +534,8 @@ proof fn used_keys_have_a_version(dimension: Dimension<Text, Bands>) {
   claim every key: ProfileKey<Bands> { dimension.is_used(key) == has_a_version(dimension, key) }
 }
 
+// ---- Keys, and the lists of profiles and customers ----
+
 pub proof fn a_new_dimension_is_empty(customer: Text, key: ProfileKey<Bands>) {
   spec dimension = Dimension<Text, Bands>.new()
 
@@ -563,6 +586,8 @@ pub proof fn each_customer_is_listed_once(dimension: Dimension<Text, Bands>, cus
   claim customers.has(customer) == not dimension.versions(customer).is_empty()
   claim every later in 0..customers.size { not customers[..later].has(customers[later]) }
 }
+
+// ---- Versions ----
 
 pub proof fn versions_never_overlap(dimension: Dimension<Text, Bands>, customer: Text) {
   spec versions = dimension.versions(customer)
@@ -733,6 +758,8 @@ proof fn starts_no_later(
     prove if at > 0 { not of_b[at - 1].covers(date) }
   }
 }
+
+// ---- Saving and reading ----
 
 // Whatever was saved, a Dimension that's read back keeps the rules above.
 pub fn restore(take saved: Saved<Text, Bands>) -> Dimension<Text, Bands>? {
