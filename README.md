@@ -1,40 +1,112 @@
 # profiles
 
-A Stet package for customer attributes that change too often to version the customer row, such as age, income and loyalty tier. Your lookups turn raw values into bands. Each combination of bands gets one key in a shared profile table, and a customer gets a new version of their link to that table only when a band changes.
+This Stet package keeps the history of customer attributes that change too often to version the customer row, such as age, income and loyalty tier.
 
-## Using it
-Add it to your program with `stet add DIR warehouse/profiles`, where DIR is this folder.
+You give it dated files of raw values, and a lookup that turns those into bands, such as "low income". It keeps two tables, in a value called a Dimension:
+- The **profiles** give each combination of bands one key. Customers with the same bands share that key, and it never comes to mean other bands.
+- The **versions** say which profile each customer had, and when. A customer gets a new version only when one of their bands changes, and their versions never overlap or leave a gap.
+
+## Loading your files
+Create a program and add the package, where DIR is this folder:
+
+```sh
+stet new warehouse tool empty
+cd warehouse
+stet add DIR warehouse/profiles
+```
+
+Put this in src/main.stet. Each run reads the last run's save, loads one file, saves again and lists both tables.
 
 ```stet
+import csv
+import io
+import json { Json }
 import time { Date }
 import warehouse/profiles { Dimension, Row }
 
-data Values { age: Int, income: Int, tier: Text }
+data Line { customer: Text, age: Int, income: Int, tier: Text }
+Line is csv.Csv
+
 data Bands { decade: Int, income: Text, tier: Text }
 
-fn income_band(income: Int) -> Text {
-  if income < 50_000 { "low" } else { "high" }
+data Warehouse { dimension: Dimension<Text, Bands> }
+Warehouse is Json { is_saved = true }
+
+// This is the lookup, which turns raw values into bands.
+fn band(line: Line) -> Bands {
+  income = if line.income < 50_000 { "low" } else { "high" }
+  Bands { decade: line.age / 10, income, tier: line.tier }
 }
 
-fn band(values: Values) -> Bands {
-  Bands { decade: values.age / 10, income: income_band(values.income), tier: values.tier }
+// Only the first run has no save.
+fn read_save() -> Warehouse {
+  saved = io.read("warehouse.json") catch io.Error { reason: :missing, .. } {
+    return Warehouse { dimension: Dimension.new() }
+  }
+
+  json.decode_saved<Warehouse>(saved)
 }
 
-fn main() {
-  var dimension = Dimension<Text, Bands>.new()
-  for (month, income) in [(1, 41_000), (2, 47_000), (3, 55_000)] {
-    ann = Row<Text, Values> { customer: "Ann", values: Values { age: 34, income, tier: "gold" } }
-    dimension.load(Date { year: 2026, month, day: 1 }, [ann], band)
+fn print_tables(dimension: Dimension<Text, Bands>) {
+  for key in dimension.keys() {
+    bands = dimension.bands_of(key) else panic("a listed key has bands")
+    Console.print("profile {key.number()}: {bands.decade}0s, {bands.income} income, {bands.tier}")
   }
 
-  // This prints "0 from 2026-01-01" and "1 from 2026-03-01". February's raise added no version.
-  for version in dimension.versions("Ann") {
-    Console.print("{version.key.number()} from {version.from}")
+  for customer in dimension.customers() {
+    for version in dimension.versions(customer) {
+      end = if version.until is some(until) { "until {until}" } else { "on" }
+      Console.print("{customer} has profile {version.key.number()} from {version.from} {end}")
+    }
   }
+}
+
+fn main() -> u8 {
+  [date, path] = Env.args() else return io.report(2, "Give a date and a file.")
+  effective = Date.parse(date) else return io.report(2, "Write the date as 2026-01-31.")
+  lines = csv.decode<Line>(io.read_text("{path}"), ',')
+
+  var warehouse = read_save()
+  rows = lines.map(line => Row { customer: line.customer, values: line })
+  warehouse.dimension.load(effective, rows, band)
+  io.save("warehouse.json", json.encode(warehouse))
+  print_tables(warehouse.dimension)
+  0
 }
 ```
 
-The types of the customer's id, the raw values and the bands are yours. `band` is a `readonly fn`, so it may consult tables, and may fail, but can't change anything. demo/main.stet is a longer example.
+Allow the program to use its files, and then run it for January and for February:
+
+```sh
+stet needs --fix
+
+cat > january.csv <<END
+customer,age,income,tier
+Ann,34,41000,silver
+Bo,38,28000,silver
+END
+
+cat > february.csv <<END
+customer,age,income,tier
+Ann,34,47000,silver
+Bo,38,28000,gold
+END
+
+stet run -- 2026-01-01 january.csv
+stet run -- 2026-02-01 february.csv
+```
+
+The second run prints this. Ann's raise stayed within her band, so only Bo has a new version.
+
+```text
+profile 0: 30s, low income, silver
+profile 1: 30s, low income, gold
+Ann has profile 0 from 2026-01-01 on
+Bo has profile 0 from 2026-01-01 until 2026-02-01
+Bo has profile 1 from 2026-02-01 on
+```
+
+The types of the customer's id, the raw values and the bands are yours. `band` is a `readonly fn`, so it may consult tables, and may fail, but can't change anything. demo/main.stet has a lookup that does both.
 
 | A Dimension's method | What it does |
 |-|-|

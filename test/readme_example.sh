@@ -1,11 +1,26 @@
 #!/bin/sh
-# Adds the package to a new program, and proves and runs the README's example there. An importer
-# proves some of the package's claims again, and one that's proved here may not be proved there.
+# Follows README.md's example as it's shown, and proves that program. An importer proves some of the
+# package's claims again, and one that's proved here may not be proved there.
 set -eu
 . test/helpers.sh
 
-start_importer user
-sed -n '/^```stet$/,/^```$/p' "$package/README.md" | grep -v '^```' > src/main.stet
+# Prints one of README.md's blocks, given its language and its place among those, counted from 1.
+block() {
+  awk -v fence="\`\`\`$1" -v wanted="$2" '
+    /^```/ { inside = ($0 == fence && ++seen == wanted); next }
+    inside
+  ' "$package/README.md"
+}
 
-prove_and_expect '0 from 2026-01-01
-1 from 2026-03-01'
+cd "$scratch"
+eval "$(block sh 1 | sed 's/ DIR / "$package" /')"
+block stet 1 > src/main.stet
+block sh 2 | sh -e > "$scratch/printed"
+stet prove --thorough
+
+# README.md only shows what the second run prints.
+first_run='profile 0: 30s, low income, silver
+Ann has profile 0 from 2026-01-01 on
+Bo has profile 0 from 2026-01-01 on'
+test "$(sed -n '/^profile /,$p' "$scratch/printed")" = "$first_run
+$(block text 1)"
