@@ -23,10 +23,11 @@
 
 ## Other rules
 - A load moves `last_loaded` up even if it adds no version, or its change is taken back. A late row is judged by the history as it's been corrected. There's no limit on dates.
+- A late file only reads the dates and the customers of the other files.
 - A customer who's listed twice with the same bands counts once.
 - Every row is banded once, before any is checked, so a lookup's failure is reported ahead of any refusal. A refusal names the first row at fault, and a row that has two faults is refused as conflicting. An empty period is refused even with no rows, and a missing file is reported ahead of a conflict.
 - Profiles are compared by their bands alone. So a lookup whose thresholds change moves a customer at their next load, and leaves old versions as they were.
 - Key numbers count up from 0, in the order that combinations first come in a call's rows. Undoing a date numbers keys, brings back cleared profiles and orders its report as if its files' rows came in date order.
 - A correction's time doesn't grow with the customers that it doesn't list.
 - A cleared profile is saved in `profiles`, under an id whose number is its key's plus 2^32.
-- Saved data is refused if its keys are out of order, or it lacks the bands of a key that was given out. It's checked before any version is dropped, so a version that covers no day still needs a key that resolves and differs from its neighbours', and a date no later than `last_loaded`.
+- Saved data is refused if its keys are out of order, if it lacks the bands of a key that was given out, or if a customer is there twice, has no version or has a `last_loaded` before their last change. It's checked before any version is dropped, so a version that covers no day still needs a key that resolves and differs from its neighbours', and a date no later than `last_loaded`.
