@@ -1,12 +1,17 @@
 #!/bin/sh
-# Upgrades a program from an older release, and changes released programs' bands. Stet takes over a
+# Upgrades programs from older releases, and changes released programs' bands. Stet takes over a
 # minute to compare those. Run this from the package's folder.
 set -eu
-. test/released/helpers.sh
+. test/released/callers.sh
 
 start_released df432a0
 follow 'Taking a new release of this package'
 expect_ann_gold "$old_save"
+
+start_caller covers f905e27
+expect_stop src/main.Warehouse:same
+follow 'If your saved types call this package' 2
+expect_read "$corrected_save" "$corrected_save"
 
 # Releases a program with these bands, and then edits their declaration.
 change_bands() {

@@ -38,9 +38,11 @@ END
   add_package
 }
 
-# Runs any `stet accept` that README.md gives under this heading.
+# Runs any `stet accept` that README.md gives under this heading. To run just one, give its place
+# among those, counted from 1.
 follow() {
-  sed -n "/^### $1\$/,/^#/p" "$package/README.md" | sed -n '/^stet accept /p' | sh -e
+  sed -n "/^### $1\$/,/^#/p" "$package/README.md" | sed -n '/^stet accept /p' |
+    sed -n "${2:-}p" | sh -e
 }
 
 expect_ann_gold() {
