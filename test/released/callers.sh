@@ -92,3 +92,44 @@ corrected='{"profiles":[[[[0,0],"gold"],[[1,0],"silver"]],[]],"customers":['\
 corrected_save='{"dimension":'$corrected',"changes":['\
 '{"customer":"Ann","from":"2026-01-01","until":"2026-02-01","new_key":[1,0]},'\
 '{"customer":"Ann","from":"2026-02-01","old_key":[0,0],"new_key":[1,0]}]}'
+
+# Its `upgrade` makes every public call, so its record has the code of them all. It's never run.
+program_everything() {
+  cat <<END
+import json { Json }
+import time { Date }
+import warehouse/profiles { CorrectionRefusal, Dimension, File, RedatingRefusal, Refusal, Row }
+
+data WarehouseV1 { tiers: List<Row<Text, Text>> }
+WarehouseV1 is Json
+
+data Warehouse { dimension: Dimension<Text, Text> }
+Warehouse is Json {
+  is_saved = true
+  version = 2
+
+  fn upgrade(take old: WarehouseV1) -> Warehouse {
+    day = Date { year: 2026, month: 1, day: 1 }
+    files = [File { effective: day, rows: old.tiers }]
+
+    var dimension = Dimension<Text, Text>.new()
+    dimension.load(day, old.tiers, tier => tier) catch _ {}
+    _ = dimension.load_late(day, old.tiers, files, tier => tier) catch _ {}
+    _ = dimension.redate(day, day, files, tier => tier) catch _ {}
+    _ = dimension.clear_unused_profiles()
+    changes = dimension.correct(day, none, old.tiers, tier => tier) catch _ { [] }
+    _ = changes.all(change => change.covers(day))
+
+    _ = dimension.keys().map(key => dimension.bands_of(key) is none)
+    _ = (dimension.customers(), dimension.key_of("gold"), dimension.last_loaded("Ann"))
+    _ = (dimension.current_key("Ann"), dimension.key_on("Ann", day), dimension.bands_on("Ann", day))
+    _ = dimension.versions("Ann").any(version => version.covers(day))
+
+    _ = (Refusal.conflicting(0).text(), CorrectionRefusal.conflicting(0).text())
+    _ = RedatingRefusal.no_file(day).text()
+    Warehouse { dimension }
+  }
+}
+$resave
+END
+}
