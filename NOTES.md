@@ -1,8 +1,5 @@
 # Notes
 
-## Open questions about the spec
-- Does rule 13 cover a program whose own saved type calls the package, in a `where` or an `upgrade`? Stet records that call's code too, so covering it would freeze every call. It's taken not to. Finding conflicts in one place changed the code of `load`, `correct`, `load_late` and `redate`, and `KeyChange.covers` has changed too, so a program that recorded one of those needs one step, which README.md gives.
-
 ## Rules that must always hold
 1. Two customers with identical bands point to the same profile key.
 2. A key that was given out never comes to mean other bands, even after a clearing or a restart. It resolves unless its profile is cleared, and every key in a version resolves.
@@ -19,7 +16,7 @@
 10. A Dimension that's saved reads back the same. Saved data that breaks one of these rules is refused, except that a version which covers no day is dropped, and the neighbours that this leaves with the same key are joined. Every key, every customer's key on every day, and every `last_loaded` stay as they were saved.
 11. Code under `must not panic` can call `load`, `correct`, `load_late`, `redate` and `clear_unused_profiles`.
 12. Importers keep building, so `Refusal` can't gain a case, since they match them all, and `Saved` can't gain a field, since they build it and take it apart.
-13. A program that was released with the package at fd05ecd or later builds with no extra step. So a Dimension's fields, its claims and the code that saves and reads it can't change. For an earlier release, or a change of bands, README.md gives a step that keeps the data.
+13. A release needs no step from a program that was released with the package at fd05ecd or later, if its saved types hold a Dimension and call nothing else of the package but `Dimension.new()`. So a Dimension's fields, its claims and the code that makes, saves and reads it can't change. If a saved type's `where` or `upgrade` makes any other call, a release that edits that call may need one command, which converts no data. README.md gives that command, and a step that keeps the data for an earlier release or a change of bands.
 
 ## Other rules
 - A load moves `last_loaded` up even if it adds no version, or its change is taken back. A late row is judged by the history as it's been corrected. There's no limit on dates.

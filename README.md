@@ -226,7 +226,7 @@ These are only tested, many of them against a plain model:
 - A refusal gives the right row and reason, and customers are listed and reported in the right order.
 - JSON and bytes carry a save unchanged, saves from earlier releases still read, and undoing a load works.
 - Other types of ids and bands work, and so do a million customers.
-- The first example runs as shown, and the two commands shown below get a released program building. slow/upgrading.sh, which is run by hand, tries the one for changing your bands.
+- The first example runs as shown, and the commands shown below get a released program building and reading its old saves. slow/upgrading.sh, which is run by hand, tries the one for changing your bands.
 
 ## Once your program is released
 After `stet accept` has recorded your saved types, each build checks that it can still read what they saved. Stet can't prove that of the code that reads a Dimension, so some safe changes stop the build with `old-bytes` errors, which can take minutes to appear. Each needs one command, which converts no data. **Don't use the `:lost` word that the errors offer,** which gives your old data up.
@@ -247,7 +247,19 @@ If the Dimension is in a record inside `Warehouse`, that record needs a word too
 With the first word, you vouch that the package's new code reads every Dimension that its old code saved, with the same keys, and the same bands for each customer on each day. With the second, you vouch that every `Warehouse` that you saved keeps today's rules, both the package's and any of your own. The package's part is tested on saves from earlier releases. You can go back to your earlier release until you save a Dimension that has a cleared profile, which it can't read.
 
 ### If your saved types call this package
-If a `where` or an `upgrade` of your own calls one of this package's functions, such as `load`, Stet has recorded that function too. Any release that edits it then stops your build, even if its answers are the same. Run the `stet accept` command that the error gives with a `:same` word, which vouches that your old data is read as it was. If that word is `saved:same`, don't count on going back to your earlier release.
+If a `where` or an `upgrade` of your own makes any call of this package but `Dimension.new()`, Stet has recorded that call's code too. A release that edits it may then stop your build, even if its answers are the same. **024b1a6 is such a release, for `load`, `correct`, `load_late`, `redate` and a `KeyChange`'s `covers`.**
+
+The error may seem to be about something else, such as `js.Values` being a port, and may never mention this package. Use the `:same` word that it asks for, which vouches that your old data is read as it was. For an `upgrade` that calls `load`, run this, and don't count on going back to your earlier release:
+
+```
+stet accept src/main.stet saved:same
+```
+
+For a `where` on `Warehouse` that calls a `KeyChange`'s `covers`, run:
+
+```
+stet accept src/main.stet src/main.Warehouse:same
+```
 
 ### Changing your bands
 Saved data still reads after you add a case to a band, or a field with a default to the bands. Then run:

@@ -22,6 +22,7 @@ pub type ProfileTable<Bands: Key + Copy + Owned> {
   // Key numbers count up from 0, and the next key will carry on from them.
   claim counts_from_zero(@bands_by_key) and next_number(@bands_by_key) == @bands_by_key.size()
 
+// Frozen, since a saved type may call `Dimension.new`. See saving.stet.
 pub fn ProfileTable.new() -> ProfileTable<Bands> {
   claim every key: Id<Bands> { result.bands_of(key) is none }
 

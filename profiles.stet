@@ -56,6 +56,7 @@ pub type Dimension<Customer: Key + Copy + Owned, Bands: Key + Copy + Owned> {
   claim every method { @table.reserves_keys_of(old @table) }
   claim every method except [clear_unused_profiles] { @table.keeps_keys_of(old @table) }
 
+// Frozen, since a saved type may call `Dimension.new`. See saving.stet.
 pub fn Dimension.new() -> Dimension<Customer, Bands> {
   Dimension { table: ProfileTable.new(), histories: Map() }
 }

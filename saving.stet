@@ -11,8 +11,9 @@
 // you need one to do something else, write a new function beside it. You may change comments, a
 // function's claims and its proof steps, and move a declaration to another part of its module.
 //
-// A program also records any other call that its own `where` or `upgrade` makes, such as
-// `Version.covers`. An edit to one of those affects just such programs, as README.md explains.
+// A program also records any other call that its own `where` or `upgrade` makes. We promise that
+// `Dimension.new` is safe to call there, so it's frozen too. An edit to any other, such as `load`,
+// may cost such programs one command, so README.md has to name it. test/edited_calls.sh finds one.
 //
 // test/released/fd05ecd has one program's copy, and test/upgrading.sh checks that it still builds.
 
