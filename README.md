@@ -226,7 +226,7 @@ These are only tested, many of them against a plain model:
 - A refusal gives the right row and reason, and customers are listed and reported in the right order.
 - JSON and bytes carry a save unchanged, saves from earlier releases still read, and undoing a load works.
 - Other types of ids and bands work, and so do a million customers.
-- The first example runs as shown, and the commands shown below get a released program building and reading its old saves. slow/upgrading.sh, which is run by hand, tries the one for changing your bands.
+- The first example runs as shown, and the commands shown below get a released program building and reading its old saves. One that only carries its rows over needs no command. slow/upgrading.sh, which is run by hand, tries the command for changing your bands.
 
 ## Once your program is released
 After `stet accept` has recorded your saved types, each build checks that it can still read what they saved. Stet can't prove that of the code that reads a Dimension, so some safe changes stop the build with `old-bytes` errors, which can take minutes to appear. Each needs one command, which converts no data. **Don't use the `:lost` word that the errors offer,** which gives your old data up.
@@ -260,6 +260,8 @@ For a `where` on `Warehouse` that calls a `KeyChange`'s `covers`, run:
 ```
 stet accept src/main.stet src/main.Warehouse:same
 ```
+
+To avoid the step when you bring older data in, have the `upgrade` only carry the rows over, in a field beside a `Dimension.new()`. Load them as soon as the save has been read, and empty that field, so that the next run doesn't load them again.
 
 ### Changing your bands
 Saved data still reads after you add a case to a band, or a field with a default to the bands. Then run:

@@ -14,6 +14,7 @@
 // A program also records any other call that its own `where` or `upgrade` makes. We promise that
 // `Dimension.new` is safe to call there, so it's frozen too. An edit to any other, such as `load`,
 // may cost such programs one command, so README.md has to name it. test/edited_calls.sh finds one.
+// A program may save our other public types too, such as `Row`, so those have to read as they did.
 //
 // test/released/fd05ecd has one program's copy, and test/upgrading.sh checks that it still builds.
 

@@ -20,3 +20,13 @@ expect_read "$corrected_save" "$corrected_save"
 start_caller loads 024b1a6
 expect_read "$older_save" "$loaded_save"
 expect_read "$loaded_save" "$loaded_save"
+
+# Nor does one that leaves the load until after the save is read. If this fails, `Dimension.new` or
+# `Row` may have changed, which would break rule 13 in NOTES.md.
+start_caller carries fd05ecd
+expect_read "$older_save" "$carried_save"
+expect_read "$carried_save" "$carried_save"
+
+# Nor does one whose calls no release has edited.
+start_caller reads f905e27
+expect_read "$current_save" "$current_save"

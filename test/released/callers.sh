@@ -69,6 +69,39 @@ loaded='{"profiles":[[[[0,0],"gold"],[[1,0],"silver"]],[]],"customers":['\
 # What that program saved, at each commit, once it had read the older save.
 loaded_save='{"stet_version":2,"dimension":'$loaded'}'
 
+# It brings in the same older save as README.md advises, so its `upgrade` only calls `Dimension.new`.
+program_carries() {
+  cat <<END
+import json { Json }
+import time { Date }
+import warehouse/profiles { Dimension, Row }
+
+data WarehouseV1 { tiers: List<Row<Text, Text>> }
+WarehouseV1 is Json
+
+data Warehouse { dimension: Dimension<Text, Text>, to_load: List<Row<Text, Text>> }
+Warehouse is Json {
+  is_saved = true
+  version = 2
+
+  fn upgrade(take old: WarehouseV1) -> Warehouse {
+    Warehouse { dimension: Dimension.new(), to_load: old.tiers }
+  }
+}
+
+fn main() {
+  [save] = Env.args() else panic("give a save")
+  var warehouse = json.decode_saved<Warehouse>("{save}")
+  warehouse.dimension.load(Date { year: 2026, month: 1, day: 1 }, warehouse.to_load, tier => tier)
+  warehouse.to_load.clear()
+  Console.print(json.encode(warehouse))
+}
+END
+}
+
+# What that program saved at fd05ecd, once it had read the older save.
+carried_save='{"stet_version":2,"dimension":'$loaded',"to_load":[]}'
+
 # Its `where` calls a KeyChange's `covers`.
 program_covers() {
   cat <<END
@@ -92,6 +125,29 @@ corrected='{"profiles":[[[[0,0],"gold"],[[1,0],"silver"]],[]],"customers":['\
 corrected_save='{"dimension":'$corrected',"changes":['\
 '{"customer":"Ann","from":"2026-01-01","until":"2026-02-01","new_key":[1,0]},'\
 '{"customer":"Ann","from":"2026-02-01","old_key":[0,0],"new_key":[1,0]}]}'
+
+# Its `where` only makes calls that no release has edited.
+program_reads() {
+  cat <<END
+import json { Json }
+import warehouse/profiles { Dimension }
+
+data Warehouse { dimension: Dimension<Text, Text> }
+  where dimension.customers().all(customer => is_current(dimension, customer))
+
+Warehouse is Json { is_saved = true }
+
+fn is_current(dimension: Dimension<Text, Text>, customer: Text) -> Bool {
+  date = dimension.last_loaded(customer) else return false
+  key = dimension.current_key(customer)
+  dimension.versions(customer).any(version => version.covers(date) and version.key == key)
+}
+$resave
+END
+}
+
+# What that program saved at f905e27, for the same Dimension.
+current_save='{"dimension":'$corrected'}'
 
 # Its `upgrade` makes every public call, so its record has the code of them all. It's never run.
 program_everything() {
