@@ -242,7 +242,7 @@ If you recorded your types with the package at fd05ecd or later, there's no step
 stet accept src/main.stet from_deps/warehouse_profiles/profiles.Dimension:same src/main.Warehouse:same
 ```
 
-If the Dimension is in a record inside `Warehouse`, that record needs a word too.
+If the Dimension is in a record inside `Warehouse`, that record needs a word too. If an `upgrade` of yours calls `load`, put `saved:same` in place of the second word.
 
 With the first word, you vouch that the package's new code reads every Dimension that its old code saved, with the same keys, and the same bands for each customer on each day. With the second, you vouch that every `Warehouse` that you saved keeps today's rules, both the package's and any of your own. The package's part is tested on saves from earlier releases. You can go back to your earlier release until you save a Dimension that has a cleared profile, which it can't read.
 

@@ -10,8 +10,16 @@ follow 'If your saved types call this package' 1
 expect_read "$older_save" "$loaded_save"
 expect_read "$loaded_save" "$loaded_save"
 
-# It edited a KeyChange's `covers` too. Stet takes a minute to stop this build, so that's left to
-# slow/upgrading.sh. The step would fail if its word weren't needed.
+# From before profiles could be cleared, it needs the word for a Dimension too, in the same command.
+dimension_same=from_deps/warehouse_profiles/profiles.Dimension:same
+start_caller loads 0bc5517
+expect_stop "$dimension_same" saved:same
+stet accept src/main.stet "$dimension_same" saved:same
+expect_read "$older_save" "$loaded_save"
+expect_read "$loaded_save" "$loaded_save"
+
+# 024b1a6 edited a KeyChange's `covers` too. Stet takes a minute to stop this build, so that's left
+# to slow/upgrading.sh. The step would fail if its word weren't needed.
 start_caller covers f905e27
 follow 'If your saved types call this package' 2
 expect_read "$corrected_save" "$corrected_save"

@@ -69,7 +69,7 @@ loaded='{"profiles":[[[[0,0],"gold"],[[1,0],"silver"]],[]],"customers":['\
 # What that program saved, at each commit, once it had read the older save.
 loaded_save='{"stet_version":2,"dimension":'$loaded'}'
 
-# It brings in the same older save as README.md advises, so its `upgrade` only calls `Dimension.new`.
+# It brings the older save in as README.md advises, so its `upgrade` only calls `Dimension.new`.
 program_carries() {
   cat <<END
 import json { Json }
@@ -116,8 +116,8 @@ $resave
 END
 }
 
-# At f905e27, Ann was loaded as gold for February, corrected to silver from January on, and loaded as
-# gold for March. Of the correction's two changes, one has no old key and the other has no end.
+# At f905e27, Ann was loaded as gold for February, corrected to silver from January on, and loaded
+# as gold for March. Of the correction's two changes, one has no old key and the other has no end.
 corrected='{"profiles":[[[[0,0],"gold"],[[1,0],"silver"]],[]],"customers":['\
 '{"customer":"Ann","versions":[{"key":[1,0],"from":"2026-01-01","until":"2026-03-01"},'\
 '{"key":[0,0],"from":"2026-03-01"}],"last_loaded":"2026-03-01"}]}'
